@@ -1,0 +1,12 @@
+// These tests run the real server on a simulated network, disk and clock.
+import server/scenarios { anonymous }
+
+with scenarios
+
+fn with_server(scene: fn()) { scenarios.run(main, scene) }
+
+test "a new server has no themes" {
+  with_server(() => {
+    expect anonymous().get("/releases/1/themes/light").status() == 404
+  })
+}
