@@ -14,6 +14,15 @@ pub type Formula =
   | fade(Operand, Percent)
   | over(Operand, Operand)
 
+pub fn Formula.references(self) -> List<Reference> {
+  operands: List<Operand> = match self {
+    :plain(color) | :fade(color, _) => [color]
+    :mix(first, second, _) | :over(first, second) => [first, second]
+  }
+
+  operands.filter_map(operand => if operand is :reference(reference) { reference } else { none })
+}
+
 // Returns none if `look_up` does, for any of the formula's references.
 pub fn Formula.value(self, look_up: fn(Reference) -> Color?) -> Color? {
   match self {

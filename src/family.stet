@@ -1,0 +1,128 @@
+// A family of themes that inherit from one another, and how it's resolved into plain colors.
+import json { Json }
+import ./color { Color, ColorTable }
+import ./formula { Formula, Reference }
+import ./name { Name }
+
+pub data Theme is Json { parent: Name? = none, colors: Map<Name, Formula> = Map() }
+
+pub type Themes = Map<Name, Theme>
+
+// Each theme's table, by its name.
+pub type Tables = Map<Text, ColorTable>
+
+// One color of one theme, which may define it or inherit it.
+pub data Place { theme: Text, color: Text }
+
+pub Place is Shown {
+  fn text(self) -> Text { "{@theme}/{@color}" }
+}
+
+// In a loop, each step needs the next one, and the last step is the first again.
+pub type Flaw =
+  | parent_loop(List<Text>)
+  | color_loop(List<Place>)
+  | unknown_parent(theme: Text, parent: Text)
+  | unknown_color(wanted: Place, by: Place)
+
+// Themes whose parents all exist, and form no loop.
+pub type Family {
+  themes: Themes,
+  lineages: Map<Text, List<Text>>,  // Each theme, then its parent, and so on.
+}
+
+pub fn Family.of(take themes: Themes) -> Family {
+  var lineages = Map<Text, List<Text>>()
+  for name, _ in themes { lineages[name] = lineage(themes, name) }
+  Family { themes, lineages }
+}
+
+fn lineage(themes: Themes, name: Str) -> List<Text> {
+  var line: List<Text> = [name]
+  while themes[line[line.size - 1]].parent is some(parent) {
+    if not themes.has(parent) { fail Flaw.unknown_parent(line[line.size - 1], parent) }
+    if line.find(parent) is some(start) { fail Flaw.parent_loop(line[start..] + [parent]) }
+    line.push(parent)
+  }
+
+  line
+}
+
+// Whether this theme is `ancestor`, or inherits from it.
+pub fn Family.descends(self, theme: Str, ancestor: Str) -> Bool {
+  @lineages.get(theme) is some(line) and line.has(ancestor)
+}
+
+// The formula of the nearest theme that defines this color, starting from the place's own.
+pub fn Family.formula(self, place: Place) -> Formula? {
+  for theme in try @lineages.get(place.theme) {
+    if @themes[theme].colors.get(place.color) is some(formula) { return formula }
+  }
+
+  none
+}
+
+// A theme's own and inherited colors, in alphabetical order.
+fn Family.color_names(self, theme: Str) -> List<Text> {
+  var names = Set<Text>()
+  for ancestor in @lineages[theme] {
+    for name, _ in @themes[ancestor].colors { names.add(name) }
+  }
+
+  names.keys().sorted()
+}
+
+pub fn Family.resolve(self) -> Tables {
+  var resolver = Resolver.new(), tables = Tables()
+  for theme, _ in @themes {
+    var table = ColorTable()
+    for color in @color_names(theme) {
+      table[color] = resolver.color(self, Place { theme, color }) else panic("the theme has it")
+    }
+
+    tables[theme] = table
+  }
+
+  tables
+}
+
+// Works colors out as they're asked for, each one once. Use a new one for each Family.
+pub type Resolver { known: Map<Place, Color> }
+
+pub fn Resolver.new() -> Resolver { Resolver { known: Map() } }
+
+// Returns none if the family has no such color. A chain of references may be as long as the family
+// is large, so this keeps its own stack.
+pub fn Resolver.color(edit self, family: Family, wanted: Place) -> Color? {
+  if @known.get(wanted) is some(color) { return color }
+
+  var path: List<(Place, Formula)> = [(wanted, try family.formula(wanted))]
+  var started = Set.of([wanted])
+  while path.last() is some((place, formula)) {
+    needed = formula.references().map(reference => target(reference, place))
+    if needed.first_where(other => not @known.has(other)) is some(next) {
+      // A place that's started and isn't known is still on the path.
+      if started.has(next) {
+        fail Flaw.color_loop(loop_from(next, path.map(step => step.0)))
+      }
+
+      started.add(next)
+      path.push((next, family.formula(next) else fail Flaw.unknown_color(next, place)))
+    } else {
+      @known[place] = formula.value(reference => @known.get(target(reference, place)))
+        else panic("its references are known")
+      _ = path.pop()
+    }
+  }
+
+  @known[wanted]
+}
+
+fn target(reference: Reference, from: Place) -> Place {
+  Place { theme: reference.theme else from.theme, color: reference.color }
+}
+
+fn loop_from(first: Place, path: [Place]) -> List<Place> {
+  start = path.find(first) else panic("the loop starts on the path")
+  path[start..] + [first]
+}
