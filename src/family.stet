@@ -18,16 +18,19 @@ pub Place is Shown {
   fn text(self) -> Text { "{@theme}/{@color}" }
 }
 
-// In a loop, each step needs the next one, and the last step is the first again.
+// Why a design can't be checked at all. In a loop, each step needs the next one, and the last step
+// is the first again.
 pub type Flaw =
   | parent_loop(List<Text>)
   | color_loop(List<Place>)
   | unknown_parent(theme: Text, parent: Text)
   | unknown_color(wanted: Place, by: Place)
+  | unknown_checked_theme(check: Text, theme: Text)
+  | too_many(what: Text, limit: Int)
 
 // Themes whose parents all exist, and form no loop.
 pub type Family {
-  themes: Themes,
+  pub readonly themes: Themes,
   lineages: Map<Text, List<Text>>,  // Each theme, then its parent, and so on.
 }
 
@@ -73,6 +76,10 @@ fn Family.color_names(self, theme: Str) -> List<Text> {
 }
 
 pub fn Family.resolve(self) -> Tables {
+  claim if succeeds {
+    every name, _ in @themes { result.has(name) }
+  }
+
   var resolver = Resolver.new(), tables = Tables()
   for theme, _ in @themes {
     var table = ColorTable()

@@ -122,7 +122,7 @@ test "resolving agrees with a plain model, and a loop that's named is real" (
         }
       }
       :unknown_color(wanted, _) => expect plain_formula(themes, wanted.theme, wanted.color) is none
-      :parent_loop(_) | :unknown_parent(_, _) => panic("the parents are sound")
+      else => panic("only the references can be wrong")
     }
 
     return

@@ -1,5 +1,8 @@
 // Short ways for tests to write their values.
+import json
 import ./color { Color }
+import ./design { Design }
+import ./formula { Formula }
 import ./vision { Matrix }
 
 pub fn hex(text: Str) -> Color { Color.read(text) else panic("that isn't a color") }
@@ -10,3 +13,37 @@ pub const deuteranopia: Matrix = [
   [0.280085, 0.672501, 0.047413],
   [-0.011820, 0.042940, 0.968881],
 ]
+
+pub fn design_of(text: Str) -> Design {
+  json.decode<Design>(text) catch _ { panic("that isn't a design") }
+}
+
+// A family that passes its checks. Only "print" and its child are held to the stricter one.
+pub const sound_json = `
+  {
+    "themes": {
+      "base": {"colors": {
+        "page": "#fff", "ink": "#222", "accent": "#1a4fa0", "link": "accent",
+        "good": "#0b6bcb", "bad": "#c62828"
+      }},
+      "sepia": {"parent": "base", "colors": {"page": "#e8d9b5"}},
+      "print": {"parent": "base"},
+      "poster": {"parent": "print"}
+    },
+    "visions": {"deuteranopia": [
+      [0.367322, 0.860646, -0.227968], [0.280085, 0.672501, 0.047413], [-0.01182, 0.04294, 0.968881]
+    ]},
+    "checks": {
+      "links": {"kind": "contrast", "text": "link", "on": ["page"], "min": 4.5},
+      "signals": {"kind": "difference", "colors": ["good", "bad"], "min": 15},
+      "strong": {"kind": "contrast", "text": "ink", "on": ["page"], "min": 12, "theme": "print"}
+    }
+  }
+  `
+
+// That family, with one color of one theme defined in another way.
+pub fn sound_but(theme: Str, color: Str, formula: Str) -> Design {
+  var design = design_of(sound_json)
+  design.themes[theme].colors[color] = Formula.read(formula) else panic("that isn't a formula")
+  design
+}

@@ -9,6 +9,7 @@ pub type Factor = F64 where -100.0 <= it <= 100.0
 // The rows give the red, green and blue light that's seen, from the light that's shown.
 pub type Matrix = [[Factor; 3]; 3]
 
+pub const typical_name = "typical"
 pub const typical: Matrix = [[1.0, 0.0, 0.0], [0.0, 1.0, 0.0], [0.0, 0.0, 1.0]]
 
 // A measurement is rounded down, so one that misses its limit is never shown as meeting it.

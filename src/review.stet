@@ -1,0 +1,86 @@
+// Makes every check on every theme. Only this module can approve a design for release.
+import ./checks { Check, is_met }
+import ./design { Design }
+import ./family { Family, Flaw, Tables }
+
+// One check, as it's made on one theme.
+pub data Trial { theme: Text, check: Text }
+
+pub type Review {
+  pub readonly design: Design,
+  pub readonly family: Family,
+  pub readonly tables: Tables,
+  pub readonly failed: List<Trial>,
+}
+  claim identical(@family.themes, @design.themes)
+    and @family.resolve() returns tables
+    and identical(tables, @tables)
+  claim every name, _ in @design.themes { @tables.has(name) }
+  claim lists_every_failure(@design, @family, @tables, @failed)
+
+spec fn lists_every_failure(
+  design: Design,
+  family: Family,
+  tables: Tables,
+  failed: [Trial],
+) -> Bool {
+  every theme, table in tables {
+    every name, wanted in design.checks {
+      if applies(wanted, family, theme) and not is_met(wanted, table, design.visions) {
+        failed.has(Trial { theme, check: name })
+      }
+    }
+  }
+}
+
+pub fn Review.of(take design: Design) -> Review {
+  design.check_size()
+  family = Family.of(design.themes)
+  tables = family.resolve()
+
+  // Otherwise a check would be dropped by a slip in its theme's name, or by removing that theme.
+  for name, wanted in design.checks {
+    if wanted.theme() is some(theme) and not tables.has(theme) {
+      fail Flaw.unknown_checked_theme(name, theme)
+    }
+  }
+
+  failed = failures(design, family, tables)
+  Review { design, family, tables, failed }
+}
+
+fn failures(design: Design, family: Family, tables: Tables) -> List<Trial> {
+  claim lists_every_failure(design, family, tables, result)
+
+  var failed = List<Trial>()
+  for theme, table in tables {
+    for name, wanted in design.checks {
+      if applies(wanted, family, theme) and not wanted.passes(table, design.visions) {
+        failed.push(Trial { theme, check: name })
+      }
+    }
+  }
+
+  failed
+}
+
+fn applies(wanted: Check, family: Family, theme: Str) -> Bool {
+  claim if wanted.theme() is none { result }
+
+  family.descends(theme, wanted.theme() else return true)
+}
+
+// A design that may be released.
+pub type Approved { pub readonly review: Review }
+  // No theme fails a check that applies to it.
+  claim every theme, table in @review.tables {
+    every _, wanted in @review.design.checks {
+      if applies(wanted, @review.family, theme) { is_met(wanted, table, @review.design.visions) }
+    }
+  }
+
+pub fn Review.approval(take self) -> Approved? {
+  claim (result is not none) == (old @failed).is_empty()
+
+  if @failed.is_empty() { Approved { review: self } } else { none }
+}
