@@ -9,10 +9,12 @@ import server/config
 import server/http
 import server/members
 import server/saved_state
-import ./state { database }
+import ./accounts
+import ./state { database, designer_role }
 import ./themes
 
 fn add_routes(edit router: http.Router<Text>) {
+  accounts.add_routes(edit router)
   themes.add_routes(edit router)
   router.health("/healthz", () => true)
 }
@@ -21,15 +23,16 @@ fn sign_in(request: http.SignInRequest) -> auth.SignIn<Text> {
   members.identify_caller(request, database.members())
 }
 
-fn main() {
+pub fn main() {
   system.private_file_modes()  // so that this machine's other users can't read what it saves
   host = settings.host("HOST") else "127.0.0.1"
   port = settings.port("PORT") else 8080
-  http_config = http.Config { max_body: 65_536 }
+  http_config = http.Config { max_body: 65_536, staff_role: designer_role, logged_params: ["id"] }
 
   // Check the settings first, since opening the data may upgrade it, and that can't be undone.
   http_config.validate(host)
   with saved_state.Store = database.open() {
+    members.add_admin_from_env("DESIGNER_NAME", "DESIGNER_PASSWORD", database, designer_role)
     cores.each(config.core_count(port), _ => {
       http.serve(
         host,

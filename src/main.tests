@@ -1,9 +1,8 @@
 // These tests run the real server on a simulated network, disk and clock.
 import server/scenarios { anonymous }
+import ./scenes { with_server }
 
 with scenarios
-
-fn with_server(scene: fn()) { scenarios.run(main, scene) }
 
 test "a new server has no themes" {
   with_server(() => {

@@ -3,6 +3,9 @@ import server/saved_state { Tx }
 import server/store
 import ./color { ColorTable }
 
+// A contributor's role is 0.
+pub const designer_role = 1
+
 pub type State {
   // By release number and theme.
   pub readonly tables: store.Table<(Int, Text), ColorTable> = store.Table(),
