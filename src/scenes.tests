@@ -1,6 +1,6 @@
 // Steps that the tests of the running server share.
 import json
-import server/scenarios { TestClient, anonymous, as_user }
+import server/scenarios { Reply, TestClient, anonymous, as_user }
 import ./main
 
 pub fn with_server(scene: fn()) {
@@ -20,4 +20,23 @@ pub fn contributor(designer: TestClient, name: Str) -> TestClient {
   code = designer.post("/people", json.object().put("name", name).finish()).text_at("code")
   expect anonymous().post("/join", joining(code, name)).status() == 204
   log_in(name)
+}
+
+pub fn draft_body(change_json: Str) -> Text {
+  `{"title": "A change", "change": ` + change_json + "}"
+}
+
+// Returns the new draft's id.
+pub fn draft(author: TestClient, change_json: Str) -> Text {
+  author.post("/drafts", draft_body(change_json)).text_at("id")
+}
+
+pub fn revise(editor: TestClient, id: Str, revision: Int, change_json: Str) -> Reply {
+  editor.put("/drafts/{id}", "\{\"revision\": {revision}, " + draft_body(change_json)[1..])
+}
+
+// A change that defines one color.
+pub fn setting(theme: Str, color: Str, formula: Str) -> Text {
+  colors = json.object().object("colors", json.object().put(color, formula))
+  json.object().object("themes", json.object().object(theme, colors)).finish()
 }

@@ -1,0 +1,21 @@
+// What a contributor may do with drafts. Everyone who's signed in may read all of them.
+import error
+import server/saved_state { Tx }
+import ./design { Change }
+import ./state { Draft, State, designer_role }
+
+// Returns the draft, if it's the caller's or they're the designer.
+pub fn draft_to_edit(state: State, tx: Tx, id: Str) -> Draft {
+  draft = error.found(state.drafts.get(id))
+  if draft.author != tx.user_id and tx.role < designer_role {
+    fail error.forbidden("Only its author or the designer can change a draft.", code: "not_yours")
+  }
+
+  draft
+}
+
+pub fn permit_change(tx: Tx, change: Change) {
+  if change.sets_standards() and tx.role < designer_role {
+    fail error.forbidden("Only the designer can change checks and visions.", code: "designer_only")
+  }
+}
