@@ -6,10 +6,9 @@ import server/http { Request, Response, SignedIn }
 import server/members
 import server/verbs { Verbs }
 import ./access
-import ./design { Change, Design }
+import ./design { Change }
 import ./family { Flaw }
 import ./refusal
-import ./review { Review }
 import ./state { database, Draft, Revision, Title }
 
 pub fn add_routes(edit router: http.Router<Text>) {
@@ -59,8 +58,8 @@ fn show(_: SignedIn<Text>, request: Request, id: Str) -> WholeDraft {
 // This is too slow to do inside a write. If a release comes between the two, no harm is done,
 // since a draft is reviewed again whenever it's used.
 fn flaw_in(request: Request, change: Change) -> Flaw? {
-  database.read(request, _ => {
-    _ = Review.of(Design {}.changed_by(change)) catch flaw { return flaw }
+  database.read(request, state => {
+    _ = state.review(change) catch flaw { return flaw }
     none
   })
 }

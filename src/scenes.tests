@@ -2,6 +2,7 @@
 import json
 import server/scenarios { Reply, TestClient, anonymous, as_user }
 import ./main
+import ./samples
 
 pub fn with_server(scene: fn()) {
   scenarios.run(main.main, settings: ["DESIGNER_NAME=dee", "DESIGNER_PASSWORD=dee password"], scene)
@@ -39,4 +40,18 @@ pub fn revise(editor: TestClient, id: Str, revision: Int, change_json: Str) -> R
 pub fn setting(theme: Str, color: Str, formula: Str) -> Text {
   colors = json.object().object("colors", json.object().put(color, formula))
   json.object().object("themes", json.object().object(theme, colors)).finish()
+}
+
+pub fn release(designer: TestClient, id: Str, based_on: Int, revision: Int = 1) -> Reply {
+  reviewed = json.object().put("draft", id).put("revision", revision).put("based_on", based_on)
+  designer.post("/releases", reviewed.finish())
+}
+
+// Starts with the sound family as release 1, and passes the designer to the scene.
+pub fn with_family(scene: fn(TestClient)) {
+  with_server(() => {
+    dee = log_in("dee")
+    expect release(dee, draft(dee, samples.sound_json), 0).status() == 201
+    scene(dee)
+  })
 }

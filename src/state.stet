@@ -1,9 +1,11 @@
 // The stored data, and the rules that every change to it follows.
 import error
+import json { Json }
 import server/saved_state { Tx }
 import server/store
 import ./color { ColorTable }
-import ./design { Change }
+import ./design { Change, Design }
+import ./review { Approved, Review }
 
 // A contributor's role is 0.
 pub const designer_role = 1
@@ -26,8 +28,16 @@ DraftIndexes is store.Indexes<Text, Draft> {
   fn add_keys(edit self, _id: Text, draft: Draft) { @author.add(draft.author) }
 }
 
+pub data Release { title: Title, author_name: Text?, released_at: Moment, design: Frozen<Design> }
+
+// What the designer looked at: one revision of a draft, on top of one release.
+pub data Reviewed is Json { draft: Text, revision: Revision, based_on: Size }
+
+// Only `publish` adds to the readonly tables.
 pub type State {
   pub drafts: store.Table<Text, Draft, store.InMemory, DraftIndexes> = store.Table(),
+  // By their numbers, which count from 1.
+  pub readonly releases: store.Table<Int, Release> = store.Table(),
   // By release number and theme.
   pub readonly tables: store.Table<(Int, Text), ColorTable> = store.Table(),
 }
@@ -36,15 +46,77 @@ pub State is store.Tables
 
 pub const database = saved_state.Database<State>.new()
 
+// The latest release's number, or 0 before the first.
+pub fn State.latest(self) -> Int { @releases.size() }
+
+pub fn State.design(self) -> Design {
+  if @latest() == 0 { return Design {} }
+  (@releases.get(@latest()) else panic("releases are numbered with no gaps")).design
+}
+
+// Reviews the latest release, as it would be with this change.
+pub fn State.review(self, change: Change) -> Review { Review.of(@design().changed_by(change)) }
+
+// Fails if the draft or the family is no longer what the designer looked at.
+pub fn State.reviewed_draft(self, reviewed: Reviewed) -> Draft {
+  draft = error.found(@drafts.get(reviewed.draft))
+  draft.expect_revision(reviewed.revision)
+  if reviewed.based_on != @latest() {
+    fail error.conflict("The latest release is now {@latest()}.", code: "family_changed")
+  }
+
+  draft
+}
+
+// Makes the next release, and closes its draft.
+pub fn State.publish(edit self, tx: Tx, reviewed: Reviewed, approved: Approved) -> Release {
+  claim if succeeds {
+    (old @drafts).row(reviewed.draft) is some(draft)
+      and draft.revision == reviewed.revision
+      and reviewed.based_on == old @latest()
+  }
+
+  claim if succeeds {
+    every theme, table in approved.review.tables {
+      @tables.row((reviewed.based_on + 1, theme)) is some(saved) and identical(saved, table)
+    }
+  }
+
+  draft = @reviewed_draft(reviewed)
+  number = @latest() + 1
+  release = Release {
+    title: draft.title,
+    author_name: tx.members.get(draft.author)?.name,
+    released_at: tx.now,
+    design: Frozen.of(approved.review.design),
+  }
+
+  @releases.insert(number, release)
+  for theme, table in approved.review.tables { @tables.insert((number, theme), table) }
+  @drafts.remove(reviewed.draft)
+  release
+}
+
 pub State is saved_state.Stored {
   keeps_members = true
 
   fn rules(before: State, after: State, edit tx: Tx) {
-    State { drafts, tables } = after  // A new table won't compile until it's listed here.
+    State { drafts, releases, tables } = after  // A new table won't compile until it's listed here.
 
-    tx.guard_rule("a release never changes", tables.all_old_rows(before.tables, _ => false))
+    // This also keeps a theme from being added to an earlier release.
+    fixed = releases.all_old_rows(before.releases, _ => false)
+      and tables.all_changes(before.tables, ((number, _), earlier, _) => {
+        earlier is none and not before.releases.has(number) and releases.has(number)
+      })
+
+    kept_fixed = tx.keeps_rule("a release never changes", fixed)
+    proved require kept_fixed
 
     is_designer = tx.role >= designer_role
+    by_designer = releases.all_changes(before.releases, (_, _, _) => is_designer)
+    kept_by_designer = tx.keeps_rule("only the designer releases", by_designer)
+    proved require kept_by_designer
+
     own_drafts = is_designer
       or (drafts.all_old_rows(before.drafts, draft => draft.author == tx.user_id)
         and drafts.all_new_values(before.drafts, draft => draft.author, id => id == tx.user_id))

@@ -1,0 +1,72 @@
+// The routes for making a release, and for reading what each one was made from.
+import error
+import json { Json }
+import server/http { Request, Response, SignedIn, Staff }
+import server/verbs { Verbs }
+import ./design { Design }
+import ./drafts { Wanted }
+import ./family { Flaw }
+import ./refusal
+import ./review { Approved }
+import ./state { database, Release, Reviewed, State }
+
+pub fn add_routes(edit router: http.Router<Text>) {
+  router.write("POST /releases", release)
+  router.read("GET /releases", list)
+  router.read("GET /releases/:number", show)
+  router.read("GET /design", show_design)
+}
+
+data Summary is Json { release: Int, title: Text, author: Text?, released_at: Moment }
+
+fn summary(number: Int, it: Release) -> Summary {
+  Summary { release: number, title: it.title, author: it.author_name, released_at: it.released_at }
+}
+
+type Verdict = approved(Frozen<Approved>) | failing(Int) | flawed(Flaw) | stale(error.Error)
+
+fn verdict(state: State, reviewed: Reviewed) -> Verdict {
+  draft = state.reviewed_draft(reviewed) catch e { return :stale(e) }
+  review = state.review(draft.change) catch flaw { return :flawed(flaw) }
+  if review.approval() is some(approved) { return :approved(Frozen.of(approved)) }
+  :failing(review.failed.size)
+}
+
+// The checks are made before the write, so that other writers don't wait for them. Every refusal is
+// made inside it, so that a retry under an idempotency key gets its first answer.
+fn release(designer: Staff<Text>, request: Request, reviewed: Reviewed) -> Response {
+  found = database.read(request, state => verdict(state, reviewed))
+  database.write(request, designer, (state, tx) => match found {
+    :approved(approved) => {
+      made = state.publish(tx, reviewed, approved)
+      http.json_of(201, summary(state.latest(), made))
+    }
+    :failing(count) => fail error.new(422, "{count} checks failed.", code: "checks_failed")
+    :flawed(flaw) => refusal.respond(flaw)
+    :stale(e) => fail e
+  })
+}
+
+data Releases is Json { releases: List<Summary>, next: Text? }
+
+fn list(_: SignedIn<Text>, request: Request, wanted: Wanted) -> Releases {
+  database.read(request, state => {
+    page = state.releases.all().reversed().page(wanted.from, wanted.limit, summary)
+    Releases { releases: page.items, next: page.next }
+  })
+}
+
+data ReleasedDesign is Json { release: Int, design: Design }
+
+fn show(_: SignedIn<Text>, request: Request, number: Int) -> ReleasedDesign {
+  database.read(request, state => {
+    ReleasedDesign { release: number, design: error.found(state.releases.get(number)).design }
+  })
+}
+
+fn show_design(_: SignedIn<Text>, request: Request) -> ReleasedDesign {
+  database.read(request, state => ReleasedDesign {
+    release: state.latest(),
+    design: state.design(),
+  })
+}
