@@ -11,6 +11,7 @@ import server/members
 import server/saved_state
 import ./accounts
 import ./drafts
+import ./previews
 import ./releases
 import ./state { database, designer_role }
 import ./themes
@@ -18,6 +19,7 @@ import ./themes
 fn add_routes(edit router: http.Router<Text>) {
   accounts.add_routes(edit router)
   drafts.add_routes(edit router)
+  previews.add_routes(edit router)
   releases.add_routes(edit router)
   themes.add_routes(edit router)
   router.health("/healthz", () => true)

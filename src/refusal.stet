@@ -1,13 +1,20 @@
-// Tells a caller why a design can't be checked at all.
+// Tells a caller why a design was refused.
 import json { Json }
 import server/http { Response }
 import ./family { Flaw }
+import ./report { Report }
 
-// The server's usual error, with the steps of a loop beside it.
-data Refusal { error: Text, message: Text, steps: List<Text>? = none }
+// The server's usual error, with the steps of a loop or a report beside it.
+data Refusal { error: Text, message: Text, steps: List<Text>? = none, report: Report? = none }
 Refusal is Json { steps as "loop" }
 
 pub fn respond(flaw: Flaw) -> Response { http.json(422, json.encode(refusal(flaw))) }
+
+pub fn checks_failed(take report: Report) -> Response {
+  message =
+    "Nothing was released, because of {report.failure_count.with_noun("failure", "failures")}."
+  http.json(422, json.encode(Refusal { error: "checks_failed", message, report }))
+}
 
 fn refusal(flaw: Flaw) -> Refusal {
   match flaw {

@@ -5,8 +5,8 @@ import server/http { Request, Response, SignedIn, Staff }
 import server/verbs { Verbs }
 import ./design { Design }
 import ./drafts { Wanted }
-import ./family { Flaw }
 import ./refusal
+import ./report { Report }
 import ./review { Approved }
 import ./state { database, Release, Reviewed, State }
 
@@ -23,13 +23,13 @@ fn summary(number: Int, it: Release) -> Summary {
   Summary { release: number, title: it.title, author: it.author_name, released_at: it.released_at }
 }
 
-type Verdict = approved(Frozen<Approved>) | failing(Int) | flawed(Flaw) | stale(error.Error)
+type Verdict = approved(Frozen<Approved>) | refused(Response) | stale(error.Error)
 
 fn verdict(state: State, reviewed: Reviewed) -> Verdict {
   draft = state.reviewed_draft(reviewed) catch e { return :stale(e) }
-  review = state.review(draft.change) catch flaw { return :flawed(flaw) }
+  review = state.review(draft.change) catch flaw { return :refused(refusal.respond(flaw)) }
   if review.approval() is some(approved) { return :approved(Frozen.of(approved)) }
-  :failing(review.failed.size)
+  :refused(refusal.checks_failed(Report.of(state, reviewed, review)))
 }
 
 // The checks are made before the write, so that other writers don't wait for them. Every refusal is
@@ -41,8 +41,7 @@ fn release(designer: Staff<Text>, request: Request, reviewed: Reviewed) -> Respo
       made = state.publish(tx, reviewed, approved)
       http.json_of(201, summary(state.latest(), made))
     }
-    :failing(count) => fail error.new(422, "{count} checks failed.", code: "checks_failed")
-    :flawed(flaw) => refusal.respond(flaw)
+    :refused(response) => response
     :stale(e) => fail e
   })
 }

@@ -49,6 +49,10 @@ pub const database = saved_state.Database<State>.new()
 // The latest release's number, or 0 before the first.
 pub fn State.latest(self) -> Int { @releases.size() }
 
+pub fn State.theme_names(self) -> List<Text> {
+  @tables.keys_in(:under(@latest())).map(key => key.1)
+}
+
 pub fn State.design(self) -> Design {
   if @latest() == 0 { return Design {} }
   (@releases.get(@latest()) else panic("releases are numbered with no gaps")).design

@@ -16,9 +16,9 @@ pub fn add_routes(edit router: http.Router<Text>) {
 data ThemeNames is Json { release: Int, themes: List<Text> }
 
 fn list(_: Anyone, request: Request) -> ThemeNames {
-  database.read(request, state => {
-    release = state.latest()
-    ThemeNames { release, themes: state.tables.keys_in(:under(release)).map(key => key.1) }
+  database.read(request, state => ThemeNames {
+    release: state.latest(),
+    themes: state.theme_names(),
   })
 }
 

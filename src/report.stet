@@ -1,0 +1,50 @@
+// What releasing a draft would do, and what stands in its way.
+import format
+import json { Json }
+import server/http
+import ./explanation { Explanation }
+import ./review { Review }
+import ./state { Reviewed, State }
+
+pub data Failure is Json { theme: Text, check: Text, explanation: format.Flat<Explanation> }
+
+// `reviewed` is what the designer sends back to release the draft.
+pub data Report is Json {
+  reviewed: Reviewed,
+  passes: Bool,
+  changed_themes: List<Text>,
+  removed_themes: List<Text>,
+  failure_count: Int,
+  failures: List<Failure>,
+}
+
+// Narrows the failures that are described, and not the verdict or the count.
+pub data Focus is http.Query { theme: Text? = none, check: Text? = none }
+
+const max_described = 100
+
+pub fn Report.of(
+  state: State,
+  reviewed: Reviewed,
+  review: Review,
+  focus: Focus = Focus {},
+) -> Report {
+  described = review.failed.filter(trial => {
+    trial.theme == (focus.theme else trial.theme) and trial.check == (focus.check else trial.check)
+  })
+
+  Report {
+    reviewed,
+    passes: review.failed.is_empty(),
+    changed_themes: review.tables.keys().filter(theme => {
+      state.tables.get((state.latest(), theme)) != review.tables[theme]
+    }),
+    removed_themes: state.theme_names().filter(theme => not review.tables.has(theme)),
+    failure_count: review.failed.size,
+    failures: described.first_items(max_described).map(trial => Failure {
+      theme: trial.theme,
+      check: trial.check,
+      explanation: format.Flat(explanation.explain(review, trial)),
+    }),
+  }
+}
