@@ -1,7 +1,8 @@
 // All that a release is made from: the themes, and what they're checked against.
 import json { Json }
 import ./checks { Check, Visions }
-import ./family { Flaw, Theme, Themes }
+import ./color { Color }
+import ./family { Flaw, Place, Theme, Themes }
 import ./formula { Formula }
 import ./name { Name }
 import ./vision { Matrix }
@@ -21,6 +22,13 @@ pub data Change {
 
 pub data ThemeChange { parent: Name?? = none, colors: Map<Name, Formula?> = Map() }
 pub Change is Json
+
+pub fn Change.setting(place: Place, color: Color) -> Change {
+  var theme = ThemeChange {}, change = Change {}
+  theme.colors[place.color] = Formula.plain(:literal(color))
+  change.themes[place.theme] = theme
+  change
+}
 
 // Whether it changes what the themes are held to.
 pub fn Change.sets_standards(self) -> Bool { not @visions.is_empty() or not @checks.is_empty() }

@@ -56,13 +56,31 @@ pub fn Family.descends(self, theme: Str, ancestor: Str) -> Bool {
   @lineages.get(theme) is some(line) and line.has(ancestor)
 }
 
-// The formula of the nearest theme that defines this color, starting from the place's own.
-pub fn Family.formula(self, place: Place) -> Formula? {
-  for theme in try @lineages.get(place.theme) {
-    if @themes[theme].colors.get(place.color) is some(formula) { return formula }
+// The nearest theme that defines this color, starting from the place's own.
+fn Family.definer(self, place: Place) -> read Text? {
+  (try @lineages.get(place.theme)).first_where(theme => @themes[theme].colors.has(place.color))
+}
+
+fn Family.formula(self, place: Place) -> Formula? {
+  @themes[try @definer(place)].colors[place.color]
+}
+
+// Where this color's value is written out, past any inheritance and plain references. Returns none
+// if it's blended from others. The family has to be one that resolves.
+pub fn Family.source(self, place: Place) -> Place? {
+  var at = copy place
+  while @formula(at) is some(:plain(operand)) {
+    match operand {
+      :literal(_) => return Place { ..at, theme: try @definer(at) }
+      :reference(reference) => at = target(reference, at)
+    }
   }
 
   none
+}
+
+pub fn Family.set_color(edit self, place: Place, color: Color) {
+  @themes[place.theme].colors[place.color] = :plain(:literal(color))
 }
 
 // A theme's own and inherited colors, in alphabetical order.
@@ -93,10 +111,12 @@ pub fn Family.resolve(self) -> Tables {
   tables
 }
 
-// Works colors out as they're asked for, each one once. Use a new one for each Family.
+// Works colors out as they're asked for, each one once. Use a new one if the Family changes.
 pub type Resolver { known: Map<Place, Color> }
 
 pub fn Resolver.new() -> Resolver { Resolver { known: Map() } }
+
+pub fn Resolver.known_count(self) -> Int { @known.size }
 
 // Returns none if the family has no such color. A chain of references may be as long as the family
 // is large, so this keeps its own stack.

@@ -1,0 +1,137 @@
+// Looks for the smallest change of lightness that mends a failed check.
+//
+// A quick search proposes a color that's already in whole values. It's only suggested after the
+// whole family has been reviewed with it, just as a draft that made the change would be.
+import json { Json }
+import ./color { Color, ColorTable }
+import ./design { Change }
+import ./family { Family, Place, Resolver }
+import ./review { Review, Trial }
+import ./shades
+import ./vision { Score }
+
+// `change` can go in a draft as it is. `lightness` is in points, of 100 from black to white.
+pub data Suggestion is Json {
+  message: Text,
+  from: Color,
+  to: Color,
+  lightness: Score,
+  change: Change,
+}
+
+// A search isn't finished if it ran out of effort, and may then have missed some suggestions.
+pub data Advice is Json { suggestions: List<Suggestion> = [], search_finished: Bool = true }
+
+// `effort` is what's left for all of a report's searches, in colors resolved and pairs measured.
+pub fn advise(review: Review, trial: Trial, edit effort: Int) -> Advice {
+  claim every it in result.suggestions { mends(review, trial, it.change) }
+
+  var advice = Advice {}
+  wanted = review.design.checks[trial.check]
+  if wanted.sample(review.tables[trial.theme]) is not :pair(_, _) { return advice }
+
+  for place in places_to_adjust(review.family, trial.theme, wanted.subjects()) {
+    match search(review, trial, place, edit effort) {
+      :found(suggestion) => advice.suggestions.push(suggestion)
+      :no_shade_works => {}
+      :out_of_effort => advice.search_finished = false
+    }
+  }
+
+  advice
+}
+
+// With this change, the trial passes, and so does every other that passed before.
+spec fn mends(review: Review, trial: Trial, change: Change) -> Bool {
+  Review.of(review.design.changed_by(change)) returns after
+    and not after.failed.has(trial)
+    and every other in after.failed { review.failed.has(other) }
+}
+
+// Each color may be adjusted where it's written, for all that use it, or in this theme alone.
+fn places_to_adjust(family: Family, theme: Str, colors: [Text]) -> List<Place> {
+  var places = List<Place>()
+  for color in colors {
+    own = Place { theme, color }
+    if family.source(own) is some(source) { places.push_unique(source) }
+    places.push_unique(own)
+  }
+
+  places
+}
+
+type Outcome = found(Suggestion) | no_shade_works | out_of_effort
+
+fn search(review: Review, trial: Trial, place: Place, edit effort: Int) -> Outcome {
+  claim if result is :found(it) { mends(review, trial, it.change) }
+
+  if effort <= 0 { return :out_of_effort }
+  effort -= color_count(review)  // for the copy
+  var family = copy review.family
+
+  // A trial that one shade broke is likely to stop the next ones too, so it's watched from then on.
+  var watched: List<Trial> = [trial]
+  from = review.tables[place.theme][place.color]
+  for to in shades.of(from) {
+    if effort <= 0 { return :out_of_effort }
+    family.set_color(place, to)
+    if not all_pass(review, family, watched, edit effort) { continue }
+
+    change = Change.setting(place, to)
+    effort -= color_count(review)
+      + review.tables.size * review.design.checks.size * vision_count(review)
+    match spoiler(review, trial, change) {
+      some(other) => watched.push(other)
+      none => return :found(suggestion(place, from, to, change))
+    }
+  }
+
+  :no_shade_works
+}
+
+// Resolves only the colors that these trials look at.
+fn all_pass(review: Review, family: Family, trials: [Trial], edit effort: Int) -> Bool {
+  var resolver = Resolver.new()
+  passed = trials.all(trial => {
+    wanted = review.design.checks[trial.check]
+    var table = ColorTable()
+    for color in wanted.subjects() + wanted.layers() {
+      found = resolver.color(family, Place { theme: trial.theme, color }) catch _ {
+        panic("a plain color can't add a flaw")
+      }
+
+      table[color] = found else panic("the check could be measured")
+    }
+
+    effort -= vision_count(review)
+    wanted.passes(table, review.design.visions)
+  })
+
+  effort -= resolver.known_count()
+  passed
+}
+
+// Returns a trial that shows that the change won't do, if there's one.
+fn spoiler(review: Review, trial: Trial, change: Change) -> Trial? {
+  claim if result is none { mends(review, trial, change) }
+
+  after = Review.of(review.design.changed_by(change)) catch _ {
+    panic("a plain color can't add a flaw")
+  }
+
+  failed_before = Set.of(review.failed)
+  after.failed.first_where(other => other == trial or not failed_before.has(other))
+}
+
+fn color_count(review: Review) -> Int { review.tables.map((_, table) => table.size).sum() }
+
+fn vision_count(review: Review) -> Int { review.design.visions.size + 1 }
+
+fn suggestion(place: Place, from: Color, to: Color, take change: Change) -> Suggestion {
+  shift = vision.oklab(to).0 - vision.oklab(from).0
+  lightness = Score.from_float(100.0 * shift, :half_even) else panic("a lightness is finite")
+  direction = if shift > 0.0 { "Lighten" } else { "Darken" }
+  message =
+    "{direction} {place.color} in {place.theme} by {lightness.abs()} points, from {from} to {to}."
+  Suggestion { message, from, to, lightness, change }
+}

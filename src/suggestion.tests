@@ -1,0 +1,88 @@
+import ./design { Design }
+import ./formula { Formula }
+import ./samples { design_of, hex, sound_but }
+
+fn advice_for(design: Design, effort: Int = 1_000_000) -> Advice {
+  review = Review.of(design)
+  var left = effort
+  advise(review, review.failed[0], edit left)
+}
+
+fn one_theme(colors_json: Str, min: Str) -> Design {
+  design_of(
+    `{"themes": {"t": {"colors": `
+      + colors_json
+      + `}},`
+      + `"checks": {"body": {"kind": "contrast", "text": "ink", "on": ["page"], "min": `
+      + min
+      + "}}}"
+  )
+}
+
+test "the nearest whole color that passes is suggested" {
+  // The gray that meets 4.5 exactly is 118.66, which rounds back to the one that fails.
+  advice = advice_for(one_theme(`{"ink": "#777", "page": "#fff"}`, "4.5"))
+  expect advice.suggestions.map(it => it.message) == [
+    "Darken ink in t by 0.34 points, from #777777 to #767676.",
+    "Darken page in t by 87.79 points, from #ffffff to #060606.",
+  ]
+  expect json.encode(advice.suggestions[0].change)
+    == `{"themes":{"t":{"colors":{"ink":"#767676"}}},"visions":{},"checks":{}}`
+}
+
+test "an inherited color is adjusted where it's written, or in the theme that fails" {
+  advice = advice_for(sound_but("base", "accent", "#2a6fd6"))
+  expect advice.suggestions.map(it => it.message.cut_text(" by ").0)
+    == ["Darken accent in base", "Darken link in sepia", "Lighten page in sepia"]
+}
+
+test "a background that follows the text is worked out again for each shade" {
+  design = one_theme(`{"ink": "#888", "page": "mix(ink, #fff, 80%)"}`, "4.5")
+  to = advice_for(design).suggestions[0].to
+  expect vision.contrast(to, to.mixed_with(hex("#fff"), 80)) >= 4.5
+}
+
+test "a shade that would break another theme isn't suggested" {
+  design = design_of(`
+    {
+      "themes": {
+        "day": {"colors": {"ink": "#999", "page": "#fff"}},
+        "night": {"parent": "day", "colors": {"page": "#222"}}
+      },
+      "checks": {"body": {"kind": "contrast", "text": "ink", "on": ["page"], "min": 4.5}}
+    }
+    `)
+
+  advice = advice_for(design)
+  expect advice.search_finished and advice.suggestions.map(it => it.from) == [hex("#fff")]
+}
+
+test "nothing is suggested when no lightness helps, or the check can't be measured" {
+  colors_json = each(`{"ink": "#0001", "page": "#888"}`, `{"ink": "#000"}`)
+  expect advice_for(one_theme(colors_json, "4.5")) == Advice {}
+}
+
+test "a search that runs out of effort says so" {
+  expect advice_for(sound_but("base", "accent", "#2a6fd6"), effort: each(0, 50))
+    == Advice { search_finished: false }
+}
+
+test "the first shade that mends the family is the one suggested" (accent: Color, page: Color) {
+  var design = sound_but("base", "accent", accent.text())
+  design.themes["sepia"].colors["page"] = Formula.plain(:literal(Color { ..page, alpha: 255 }))
+  review = Review.of(design)
+  trial = review.failed.first() else return
+  place = Place { theme: "base", color: "accent" }
+  expected = shades.of(accent).first_where(shade => {
+    var tried = copy design
+    tried.themes["base"].colors["accent"] = Formula.plain(:literal(shade))
+    Review.of(tried).failed.all(it => it != trial and review.failed.has(it))
+  })
+
+  var effort = 1_000_000
+  match search(review, trial, place, edit effort) {
+    :found(it) => expect it.to == expected and it.change == Change.setting(place, it.to)
+    :no_shade_works => expect expected is none
+    :out_of_effort => panic("that's enough for a small family")
+  }
+}
