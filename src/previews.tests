@@ -56,3 +56,17 @@ test "a draft that a later release has broken says how" {
     }
   })
 }
+
+test "a suggestion that's put in the draft lets it be released" {
+  with_family(dee => {
+    ann = contributor(dee, "ann")
+    id = draft(ann, setting("base", "accent", "#2a6fd6"))
+    report = ann.get("/drafts/{id}/report")
+    expect report.json_at("failures.0.search_finished") == "true"
+
+    suggested = "failures.0.suggestions.0"
+    expect scenes.revise(ann, id, 1, report.json_at("{suggested}.change")).status() == 200
+    expect scenes.release(dee, id, 1, revision: 2).status() == 201
+    expect anonymous().get("/themes/sepia").text_at("link") == report.text_at("{suggested}.to")
+  })
+}

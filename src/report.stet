@@ -5,8 +5,14 @@ import server/http
 import ./explanation { Explanation }
 import ./review { Review }
 import ./state { Reviewed, State }
+import ./suggestion { Advice }
 
-pub data Failure is Json { theme: Text, check: Text, explanation: format.Flat<Explanation> }
+pub data Failure is Json {
+  theme: Text,
+  check: Text,
+  explanation: format.Flat<Explanation>,
+  advice: format.Flat<Advice>,
+}
 
 // `reviewed` is what the designer sends back to release the draft.
 pub data Report is Json {
@@ -23,6 +29,9 @@ pub data Focus is http.Query { theme: Text? = none, check: Text? = none }
 
 const max_described = 100
 
+// About a second's work. It's counted and not timed, so the same draft always gets the same report.
+const search_effort = 2_000_000
+
 pub fn Report.of(
   state: State,
   reviewed: Reviewed,
@@ -33,6 +42,7 @@ pub fn Report.of(
     trial.theme == (focus.theme else trial.theme) and trial.check == (focus.check else trial.check)
   })
 
+  var effort = search_effort
   Report {
     reviewed,
     passes: review.failed.is_empty(),
@@ -45,6 +55,7 @@ pub fn Report.of(
       theme: trial.theme,
       check: trial.check,
       explanation: format.Flat(explanation.explain(review, trial)),
+      advice: format.Flat(suggestion.advise(review, trial, edit effort)),
     }),
   }
 }
