@@ -17,6 +17,14 @@ pub type Review {
     and identical(tables, @tables)
   claim every name, _ in @design.themes { @tables.has(name) }
   claim lists_every_failure(@design, @family, @tables, @failed)
+  claim every trial in @failed { is_failure(@design, @family, @tables, trial) }
+
+spec fn is_failure(design: Design, family: Family, tables: Tables, trial: Trial) -> Bool {
+  tables.get(trial.theme) is some(table)
+    and design.checks.get(trial.check) is some(wanted)
+    and applies(wanted, family, trial.theme)
+    and not is_met(wanted, table, design.visions)
+}
 
 spec fn lists_every_failure(
   design: Design,
@@ -51,6 +59,7 @@ pub fn Review.of(take design: Design) -> Review {
 
 fn failures(design: Design, family: Family, tables: Tables) -> List<Trial> {
   claim lists_every_failure(design, family, tables, result)
+  claim every trial in result { is_failure(design, family, tables, trial) }
 
   var failed = List<Trial>()
   for theme, table in tables {
