@@ -1,0 +1,61 @@
+// These tests break each rule in `State.rules` on purpose. The routes never do, so nothing else
+// would notice if a rule were weakened.
+
+fn draft_by(author: Str, change_json: Str = "\{}", revision: Revision = 1) -> Draft {
+  change = json.decode<Change>(change_json) catch _ { panic("that isn't a change") }
+  Draft { author, title: "A change", revision, change: Frozen.of(change) }
+}
+
+fn add_release(edit state: State, number: Int, title: Title = "A release") {
+  design = Frozen.of(Design {})
+  state.releases.put(number, Release {
+    title,
+    author_name: none,
+    released_at: Moment.epoch(),
+    design,
+  })
+
+  state.tables.put((number, "base"), ColorTable())
+}
+
+// Starts from one release and a draft of Ann's. Dee is the designer.
+fn is_allowed(user_id: Str, make_edit: fn(edit State)) -> Bool {
+  var before = State {}
+  add_release(edit before, 1)
+  before.drafts.put("d", draft_by("ann"))
+  role = if user_id == "dee" { designer_role } else { 0 }
+  var after = copy before, tx = saved_state.fake_tx(user_id, Moment.epoch(), role)
+  make_edit(edit after)
+  saved_state.run_rules(before, after, edit tx)
+  tx.broken_rule is none
+}
+
+test "only the designer releases" {
+  expect is_allowed("dee", state => add_release(edit state, 2))
+  expect not is_allowed(each("ann", ""), state => add_release(edit state, 2))
+}
+
+test "a release never changes" {
+  expect not is_allowed("dee", state => add_release(edit state, 1, "Another title"))
+  expect not is_allowed("dee", state => state.releases.remove(1))
+  expect not is_allowed("dee", state => state.tables.remove((1, "base")))
+  expect not is_allowed("dee", state => state.tables.put((each(1, 2), "dark"), ColorTable()))
+}
+
+test "a contributor changes only their own drafts" {
+  expect is_allowed(each("ann", "dee"), state => state.drafts.remove("d"))
+  expect not is_allowed("bo", state => state.drafts.remove("d"))
+  expect not is_allowed("bo", state => state.drafts.put("e", draft_by("ann")))
+}
+
+test "only the designer drafts a change to a check or a vision" {
+  change_json = each(`{"checks": {"a": null}}`, `{"visions": {"a": null}}`)
+  expect is_allowed("dee", state => state.drafts.put("d", draft_by("ann", change_json, 2)))
+  expect not is_allowed("ann", state => state.drafts.put("d", draft_by("ann", change_json, 2)))
+}
+
+test "an edited draft has a new revision" {
+  change_json = `{"themes": {"a": null}}`
+  expect is_allowed("ann", state => state.drafts.put("d", draft_by("ann", change_json, 2)))
+  expect not is_allowed("ann", state => state.drafts.put("d", draft_by("ann", change_json, 1)))
+}
