@@ -80,6 +80,7 @@ pub fn Family.source(self, place: Place) -> Place? {
 }
 
 pub fn Family.set_color(edit self, place: Place, color: Color) {
+  // allow(slow-guard): a name has at most 64 bytes.
   @themes[place.theme].colors[place.color] = :plain(:literal(color))
 }
 

@@ -18,9 +18,14 @@ import ./themes
 
 fn add_routes(edit router: http.Router<Text>) {
   accounts.add_routes(edit router)
-  drafts.add_routes(edit router)
-  previews.add_routes(edit router)
-  releases.add_routes(edit router)
+
+  // A report on the largest family takes seconds. Other requests are served meanwhile.
+  router.with(http.Options { cpu: 30s, memory: 512 << 20 }, group => {
+    drafts.add_routes(edit group)
+    previews.add_routes(edit group)
+    releases.add_routes(edit group)
+  })
+
   themes.add_routes(edit router)
   router.health("/healthz", () => true)
 }

@@ -29,7 +29,7 @@ pub data Focus is http.Query { theme: Text? = none, check: Text? = none }
 
 const max_described = 100
 
-// About a second's work. It's counted and not timed, so the same draft always gets the same report.
+// A few seconds' work. It's counted and not timed, so the same draft always gets the same report.
 const search_effort = 2_000_000
 
 pub fn Report.of(
