@@ -70,3 +70,18 @@ test "a suggestion that's put in the draft lets it be released" {
     expect anonymous().get("/themes/sepia").text_at("link") == report.text_at("{suggested}.to")
   })
 }
+
+test "a report shows when a theme would no longer be held to a check" {
+  with_family(dee => {
+    for (change, lifted) in [
+      (`{"themes": {"poster": {"parent": "base"}}}`, `[{"theme":"poster","check":"strong"}]`),
+      (
+        `{"themes": {"poster": null}, "checks": {"strong": null}}`,
+        `[{"theme":"print","check":"strong"}]`,
+      ),
+      (`{"themes": {"sepia": {"parent": "print"}}}`, `[]`),
+    ] {
+      expect dee.get("/drafts/{draft(dee, change)}/report").json_at("lifted_checks") == lifted
+    }
+  })
+}

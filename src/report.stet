@@ -3,7 +3,7 @@ import format
 import json { Json }
 import server/http
 import ./explanation { Explanation }
-import ./review { Review }
+import ./review { Review, Trial }
 import ./state { Reviewed, State }
 import ./suggestion { Advice }
 
@@ -20,6 +20,7 @@ pub data Report is Json {
   passes: Bool,
   changed_themes: List<Text>,
   removed_themes: List<Text>,
+  lifted_checks: List<Trial>,
   failure_count: Int,
   failures: List<Failure>,
 }
@@ -50,6 +51,7 @@ pub fn Report.of(
       state.tables.get((state.latest(), theme)) != review.tables[theme]
     }),
     removed_themes: state.theme_names().filter(theme => not review.tables.has(theme)),
+    lifted_checks: review.lifted_since(state.design()),
     failure_count: review.failed.size,
     failures: described.first_items(max_described).map(trial => Failure {
       theme: trial.theme,

@@ -84,6 +84,24 @@ fn applies(wanted: Check, family: Family, theme: Str) -> Bool {
   family.descends(theme, wanted.theme() else return true)
 }
 
+// The trials that `earlier` made on themes that are still here, and that are no longer made. A new
+// parent can take a theme out of a check's reach without changing any color or any check.
+pub fn Review.lifted_since(self, earlier: Design) -> List<Trial> {
+  earlier_family = Family.of(earlier.themes) catch _ { panic("a released design has no flaw") }
+  var lifted = List<Trial>()
+  for theme, _ in earlier.themes {
+    if not @tables.has(theme) { continue }
+    for name, wanted in earlier.checks {
+      still_applies = @design.checks.get(name) is some(now) and applies(now, @family, theme)
+      if applies(wanted, earlier_family, theme) and not still_applies {
+        lifted.push(Trial { theme, check: name })
+      }
+    }
+  }
+
+  lifted
+}
+
 // A design that may be released.
 pub type Approved { pub readonly review: Review }
   // No theme fails a check that applies to it.
