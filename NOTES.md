@@ -19,3 +19,33 @@
 4. Only the designer releases, or changes a check or a simulation.
 5. What's released is what the designer reviewed: that revision of the draft, on top of that release.
 6. A release is whole, is never lost, and never changes. Apps never get a draft's colors.
+
+## Other rules
+- A name is a letter, then up to 63 ASCII letters, digits, dots, hyphens or underscores. Case
+  matters. No vision may be named "typical".
+- A family has at most 50 themes, 1,000 color names, 500 checks and 12 visions, and a check at most
+  16 layers. A draft's request has at most 2 MiB, its title 500 bytes, and its author 100 drafts.
+- A percentage is whole, a limit has at most two decimal places, and a matrix's numbers are from
+  -100 to 100.
+- Each blend, layer and simulated color is rounded to whole values, and a simulated one is held to
+  what a screen can show. A measurement is rounded down to hundredths.
+- A check fails in a theme that lacks one of its colors. A check for a theme that doesn't exist is
+  refused, so that theme can only be removed along with the check.
+- A draft may be saved while it fails checks, but not while it has a loop or an unknown reference.
+  If a later release gives it one, its report, its preview and its release are refused.
+- A draft always applies to the latest release. If two set the same color, the later release wins.
+- Naming a theme that doesn't exist makes it. Removing what isn't there does nothing, so a theme
+  can't remove a color that it inherits.
+- A report's `lifted_checks` lists the checks that a theme would no longer be held to, as when it's
+  given another parent. That doesn't stop a release.
+- A report counts every failure, and describes the first 100.
+- A suggestion keeps a color's hue and opacity, and loses vividness only where a screen can't show
+  it. It's for the theme that fails, where it replaces any formula, or for the place where the
+  color's value is written. Each is checked alone, so ask for a new report after applying one.
+- A suggestion may leave another failed check failing, even by more.
+- A report's searches share a fixed effort. If `search_finished` is false, narrowing the report to
+  that failure gives it all of the effort.
+- Releasing a draft closes it. Releases are kept for good, and anyone can fetch their tables, even
+  from a page on another site.
+- An invitation's code lasts a week. For a lost code or password, the designer removes the person
+  and invites them again. A removed contributor's drafts stay, for the designer to release or discard.

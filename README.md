@@ -1,3 +1,124 @@
 # Color themes, checked together
 
-An HTTP service that releases a family of color themes only after checking every one of them.
+An HTTP service for one family of color themes that inherit from, refer to and blend with one
+another. Contributors draft changes. The designer sets contrast limits, pairs that must look
+different and simulations of color vision, and can release a draft only if every theme still
+passes. Apps fetch the released themes as plain color tables.
+
+## Run it
+
+    stet build
+    DESIGNER_NAME=dee DESIGNER_PASSWORD='a long password' tmp/main
+
+It listens on `HOST` (127.0.0.1) and `PORT` (8080), and saves in `DATA` (data/). The designer's
+account is made at the first start. Then, in another shell:
+
+```sh
+url=http://127.0.0.1:8080
+field() { python3 -c "import json, sys; print(json.load(sys.stdin)['$1'])"; }
+token=$(curl -s $url/login --json '{"name": "dee", "password": "a long password"}' | field token)
+api() { path=$1; shift; curl -s -H "Authorization: Bearer $token" $url$path "$@"; }
+
+# Draft a family with its checks, and release it.
+id=$(api /drafts --json '{"title": "First themes", "change": {
+  "themes": {
+    "base": {"colors": {
+      "page": "#fff", "accent": "#1a4fa0", "link": "accent", "panel": "fade(#000, 5%)",
+      "good": "#0b6bcb", "bad": "#c62828"}},
+    "sepia": {"parent": "base", "colors": {"page": "mix(base/page, #c90, 25%)"}}},
+  "visions": {"deuteranopia":
+    [[0.367, 0.861, -0.228], [0.280, 0.673, 0.047], [-0.012, 0.043, 0.969]]},
+  "checks": {
+    "links": {"kind": "contrast", "text": "link", "on": ["panel", "page"], "min": 4.5},
+    "signals": {"kind": "difference", "colors": ["good", "bad"], "min": 15}}}}' | field id)
+api /releases --json '{"draft": "'$id'", "revision": 1, "based_on": 0}'
+curl -s $url/themes/sepia
+
+# A lighter accent suits the base theme, but not sepia.
+id=$(api /drafts --json '{"title": "Brighter links", "change":
+  {"themes": {"base": {"colors": {"accent": "#2464c8"}}}}}' | field id)
+api /drafts/$id/report
+```
+
+Among its numbers, that report says:
+
+> In sepia, link (#2464c8, blue) is too hard to read on panel (#e6dab5, light yellow). The contrast
+> is 4.03 with typical vision and 4.37 with deuteranopia, and needs to be at least 4.50.
+>
+> Darken accent in base by 2.52 points, from #2464c8 to #1c5cc0.
+
+Each suggestion has a `change`, to merge into the draft's own.
+
+## Themes and checks
+
+A draft's `change` names only the themes, colors, visions and checks that it sets. A null removes
+one. A theme has every color of its `parent` that it doesn't define itself.
+
+| A color | Is |
+|-|-|
+| `#rgb`, `#rrggbb`, `#rgba`, `#rrggbbaa` | That color |
+| `accent` | This theme's accent, even if the formula is inherited |
+| `base/accent` | The accent of the theme base |
+| `mix(a, b, 20%)` | a, moved 20% toward b in sRGB |
+| `fade(a, 60%)` | a, with 60% of its opacity |
+| `over(a, b)` | a, painted on b |
+
+Here a and b take one of the first three forms. To nest formulas, give the inner one a name.
+
+- A `contrast` check holds its `text` to a WCAG 2 ratio, from 1 to 21.
+- A `difference` check holds two `colors` apart in Oklab, where black to white is 100 and about 2 is
+  just noticeable.
+- `on` lists the layers behind the colors, from the top down, and has to reach an opaque one. A
+  difference between opaque colors needs none.
+- A check covers every theme. With `"theme": "print"`, it covers that theme and its descendants.
+- Each check is made with typical vision and with every matrix, which multiplies linear RGB.
+
+## Routes
+
+| Route | For | Does |
+|-|-|-|
+| `GET /themes` | Anyone | Gives the latest release's number and themes |
+| `GET /themes/:theme` | Anyone | Gives its table, as in `{"page": "#ffffff"}`, with an ETag |
+| `GET /releases/:number/themes/:theme` | Anyone | The same, from one release |
+| `POST /join` | The invited | Takes a `code` and a new `password` |
+| `POST /login` | Anyone | Takes a `name` and `password`, and gives a bearer `token` |
+| `POST /logout`, `PUT /password` | Signed in | The second takes `old_password` and `new_password` |
+| `GET /design`, `GET /releases/:number` | Signed in | Gives a release's formulas, visions and checks |
+| `GET /releases`, `GET /drafts` | Signed in | Lists `limit` of them. Pass `next` as `from` for more |
+| `POST /drafts`, `GET /drafts/:id` | Signed in | Saves or gives a `title` and a `change` |
+| `PUT /drafts/:id` | Author, designer | Replaces them. Send the `revision` that you started from |
+| `DELETE /drafts/:id` | Author, designer | Discards the draft |
+| `GET /drafts/:id/themes/:theme` | Signed in | Previews a table |
+| `GET /drafts/:id/report` | Signed in | Describes failures. Narrow them by `?theme=` and `?check=` |
+| `POST /releases` | Designer | Takes a report's `reviewed`, and releases that draft |
+| `POST /people` | Designer | Invites a contributor by `name`, and gives the `code` |
+| `GET /people`, `DELETE /people/:id` | Designer | Lists people, or removes one |
+
+A refusal has an `error` and a `message`. With 422, `circular_reference` has the whole `loop` too,
+and `checks_failed` has the `report`. With 409, `draft_changed` and `family_changed` mean that you
+should look again. A write can be retried under an `Idempotency-Key`.
+
+## What's proved, and what isn't
+
+**Proved**
+- A design is approved only if every theme meets every check that applies to it, with typical vision
+  and each simulation. A check that can't be measured isn't met. A review lists every such failure,
+  and no others. A release saves the tables of an approved design.
+- A release is refused unless the draft's revision and the latest release are the ones that the
+  designer named, and an edited draft always has a new revision.
+- Only the designer releases, or drafts a change to a check or a vision. A contributor changes only
+  their own drafts. A release never changes. These are also checked on every write.
+- Anything that's painted on an opaque color is opaque, and only opaque colors are measured.
+
+**Checked on every call**
+- A suggestion's `change` is applied in whole values, and the whole family is reviewed with it. It's
+  proved that none is given unless its check then passes, along with every check that passed before.
+
+**Only tested**
+- What those proofs rest on: applying a change, resolving colors (against a plain model), which
+  themes a check covers, which layers it paints, and the numbers for blends, simulations, contrast
+  and difference. So is that the approved design is the one that the named draft makes.
+- That a loop is found and named in full, that the nearest suggestion is found, and a report's words.
+- That a release is whole and is kept, through races, crashes and disk faults.
+- A family at every limit in NOTES.md. A release of it takes under a second, and a report with
+  suggestions takes a few.

@@ -10,7 +10,7 @@ import ./review { Review, Trial }
 import ./shades
 import ./vision { Score }
 
-// `change` can go in a draft as it is. `lightness` is in points, of 100 from black to white.
+// `change` is to be merged into the draft. `lightness` is in points, of 100 from black to white.
 pub data Suggestion is Json {
   message: Text,
   from: Color,
