@@ -1,5 +1,4 @@
 // How colors look with a kind of color vision, and how far apart they are.
-import arrays
 import colors
 import ./color { Color }
 
@@ -15,19 +14,24 @@ pub const typical: Matrix = [[1.0, 0.0, 0.0], [0.0, 1.0, 0.0], [0.0, 0.0, 1.0]]
 // A measurement is rounded down, so one that misses its limit is never shown as meeting it.
 pub type Score = Decimal(2)
 
-const light_of: [F64; 256] = arrays.filled_by(value => colors.srgb_to_linear(F64(value) / 255.0))
+const light_of: List<F64> = List.filled_by(256, value => colors.srgb_to_linear(F64(value) / 255.0))
 
 // The screen color that shows someone with typical vision how this one looks.
 pub fn seen_with(matrix: Matrix, color: Color) -> Color {
-  [red, green, blue] = arrays.map(matrix, row => {
-    light =
-      row[0] * light_of[color.red] + row[1] * light_of[color.green] + row[2] * light_of[color.blue]
+  Color {
+    red: seen_channel(matrix[0], color),
+    green: seen_channel(matrix[1], color),
+    blue: seen_channel(matrix[2], color),
+    alpha: color.alpha,
+  }
+}
 
-    // A simulation may leave the range of a screen, which shows the nearest that it can.
-    u8((colors.linear_to_srgb(light) * 255.0).round().to_int_clamped(0, 255))
-  })
+fn seen_channel(row: [Factor; 3], color: Color) -> u8 {
+  light =
+    row[0] * light_of[color.red] + row[1] * light_of[color.green] + row[2] * light_of[color.blue]
 
-  Color { red, green, blue, alpha: color.alpha }
+  // A simulation may leave the range of a screen, which shows the nearest that it can.
+  u8((colors.linear_to_srgb(light) * 255.0).round().to_int_clamped(0, 255))
 }
 
 fn luminance(color: Color) -> F64 {
