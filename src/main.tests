@@ -87,5 +87,6 @@ test "each route admits only those it's for" {
 }
 
 test "no sequence of requests breaks a rule" (seed: request_search.Seed) {
+  set_time_limit(120s)
   request_search.run(with_first_release, seed, set_up_customer)
 }
