@@ -1,3 +1,8 @@
+import json
+import random
+import ./design { Change }
+import ./drawn
+import ./model { Model }
 import ./samples { design_of, sound_but, sound_json }
 
 fn failed_in(design: Design) -> List<Text> {
@@ -30,4 +35,33 @@ test "removing a color or a theme doesn't drop its checks" {
 
   design.themes.retain((name, _) => name == "base")
   expect Review.of(design) fails Flaw.unknown_checked_theme("strong", "print")
+}
+
+// Returns whether the design resolves.
+fn expect_model_review(design: Design, model: Model) -> Bool {
+  review = Review.of(design) catch flaw {
+    match flaw {
+      :parent_loop(steps) => expect model.is_loop(steps)
+      :color_loop(steps) => expect model.is_loop(steps.map(it => it.text()))
+      :unknown_parent(_, _) => expect model.has_unknown_reference()
+      :unknown_color(_, _) => expect model.has_unknown_reference()
+      else => panic("a drawn family is small")
+    }
+
+    return false
+  }
+
+  expect not model.has_loop() and not model.has_unknown_reference()
+  expect json.decode<Map<Text, Map<Text, Text>>>(json.encode(review.tables)) == model.tables()
+  true
+}
+
+test "a family that's changed again and again agrees with the model" (seed: u64) {
+  var rng = random.new(seed)
+  var design = design_of(drawn.first_change), model = Model {}.changed_by(drawn.first_change)
+  for _ in 0..12 {
+    change = drawn.change(edit rng)
+    (next, next_model) = (design.changed_by(json.decode<Change>(change)), model.changed_by(change))
+    if expect_model_review(next, next_model) { (design, model) = (next, next_model) }
+  }
 }

@@ -1,0 +1,79 @@
+// Draws changes, in the JSON that a caller sends. There are few names, so that they often meet.
+import json
+import random { Rng }
+
+// Each theme has all that a drawn check needs, until a change takes it away.
+pub const first_change = `
+  {
+    "themes": {
+      "base": {"colors": {"ink": "#222", "page": "#fff", "link": "ink", "glass": "#0af4"}},
+      "dark": {"parent": "base", "colors": {"ink": "#eee", "page": "#111"}},
+      "dim": {"parent": "dark", "colors": {"page": "mix(dark/page, #88a, 20%)"}},
+      "print": {"parent": "base"}
+    }
+  }
+  `
+
+const theme_names: List<Text> = ["base", "dark", "dim", "print", "extra"]
+const color_names: List<Text> = ["ink", "page", "link", "glass", "spare"]
+
+// The last name is drawn less often, since it starts out unknown.
+fn name(edit rng: Rng, names: [Text]) -> Text {
+  if rng.chance(0.04) { names[names.size - 1] } else { names[rng.below(names.size - 1)] }
+}
+
+fn literal(edit rng: Rng) -> Text {
+  digits = "#{rng.below(1 << 24).hex(6)}"
+  match rng.below(10) {
+    0 => digits[..4]
+    1 => digits[..5]
+    2 => digits + ["00", "01", "fe", "ff"][rng.below(4)]
+    3 => digits + rng.below(256).hex(2)
+    else => digits
+  }
+}
+
+fn operand(edit rng: Rng) -> Text {
+  match rng.below(4) {
+    0 => name(edit rng, color_names)
+    1 => "{name(edit rng, theme_names)}/{name(edit rng, color_names)}"
+    else => literal(edit rng)
+  }
+}
+
+fn formula(edit rng: Rng) -> Text {
+  (a, b) = (operand(edit rng), operand(edit rng))
+  amount = [0, 50, 100, rng.below(101), rng.below(101)][rng.below(5)]
+  match rng.below(5) {
+    0 => "mix({a}, {b}, {amount}%)"
+    1 => "fade({a}, {amount}%)"
+    2 => "over({a}, {b})"
+    else => a
+  }
+}
+
+// An object with up to `most` of these names, a few of which are null.
+fn entries(edit rng: Rng, names: [Text], most: Int, value: fn(edit Rng) -> Text) -> Text {
+  var members = Map<Text, Text>()
+  for _ in 0..rng.between(0, most) {
+    key = name(edit rng, names)
+    members[key] = if rng.chance(0.07) { "null" } else { value(edit rng) }
+  }
+
+  "\{" + members.map((key, it) => "{json.quote(key)}: {it}").join(", ") + "}"
+}
+
+fn theme(edit rng: Rng) -> Text {
+  colors = entries(edit rng, color_names, 2, it => json.quote(formula(edit it)))
+  parent = match rng.below(24) {
+    0 => `"parent": null, `
+    1..=6 => `"parent": ` + json.quote(name(edit rng, theme_names)) + ", "
+    else => ""
+  }
+
+  "\{{parent}\"colors\": {colors}}"
+}
+
+pub fn change(edit rng: Rng) -> Text {
+  "\{\"themes\": {entries(edit rng, theme_names, 3, it => theme(edit it))}}"
+}
