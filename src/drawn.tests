@@ -74,6 +74,36 @@ fn theme(edit rng: Rng) -> Text {
   "\{{parent}\"colors\": {colors}}"
 }
 
+// Most are near typical vision, and leave a screen's range for some colors.
+fn matrix(edit rng: Rng) -> Text {
+  spread = [100, 400, 2_000][rng.below(3)]
+  json.encode(List.filled_by(3, row => List.filled_by(3, column => {
+    F64(rng.between(-spread, spread) + if row == column { 1_000 } else { 0 }) / 1_000.0
+  })))
+}
+
+fn any_check(edit rng: Rng) -> Text {
+  (first, second) = (name(edit rng, color_names), name(edit rng, color_names))
+  var layers = List.filled_by(rng.below(3), _ => name(edit rng, color_names))
+  var written = json.object()
+  if rng.chance(0.5) {
+    layers.push(second)
+    written = written.put("kind", "contrast").put("text", first)
+    written = written.put("min", F64(max(100, rng.between(0, 500))) / 100.0)
+  } else {
+    written = written.put("kind", "difference").put("colors", [first, second])
+    written = written.put("min", F64(rng.between(1, 2_000)) / 100.0)
+  }
+
+  if rng.chance(0.5) { written = written.put("theme", name(edit rng, theme_names)) }
+  written.put("on", layers).finish()
+}
+
 pub fn change(edit rng: Rng) -> Text {
-  "\{\"themes\": {entries(edit rng, theme_names, 3, it => theme(edit it))}}"
+  themes = entries(edit rng, theme_names, 3, it => theme(edit it))
+  if rng.chance(0.4) { return "\{\"themes\": {themes}}" }
+
+  visions = entries(edit rng, ["protan", "deutan", "tritan"], 1, it => matrix(edit it))
+  checks = entries(edit rng, ["body", "links", "signals", "focus"], 2, it => any_check(edit it))
+  "\{\"themes\": {themes}, \"visions\": {visions}, \"checks\": {checks}}"
 }

@@ -173,3 +173,100 @@ fn over(a: Paint, b: Paint) -> Paint {
   rgb = List.filled_by(3, i => a.rgb[i] * a.alpha * 255 + b.rgb[i] * b.alpha * (255 - a.alpha))
   Paint { rgb: rgb.map(it => nearest(it, alpha)), alpha: nearest(alpha, 255) }
 }
+
+// Each failure is written "theme check", and they're sorted.
+pub fn Model.failures(self) -> List<Text> {
+  var failed = List<Text>()
+  for theme, _ in @themes {
+    for name, wanted in @checks {
+      is_covered = @ancestry(theme).has(wanted.theme else theme)
+      is_met = @scores(theme, name) is some(scores)
+        and scores.all((_, it) => it >= (wanted.min * 100.0).round())
+      if is_covered and not is_met { failed.push("{theme} {name}") }
+    }
+  }
+
+  failed.sorted()
+}
+
+// What a check measures with each vision, in whole hundredths. Returns none if it can't measure.
+pub fn Model.scores(self, theme: Str, name: Str) -> Map<Text, F64>? {
+  wanted = @checks[name]
+  (a, b) = if wanted.text is some(text) {
+    (try @on_screen(theme, [text] + wanted.on), try @on_screen(theme, wanted.on))
+  } else {
+    (
+      try @on_screen(theme, [wanted.colors[0]] + wanted.on),
+      try @on_screen(theme, [wanted.colors[1]] + wanted.on),
+    )
+  }
+
+  pairs = [("typical", a, b)] + @visions.map((it, rows) => (it, seen(rows, a), seen(rows, b)))
+  Map.of(pairs, ((vision, first, second)) => {
+    score = if wanted.kind == "contrast" { ratio(first, second) } else { apart(first, second) }
+    (vision, (score * 100.0).floor())
+  })
+}
+
+// Paints all of the layers onto nothing, from the bottom up, as a browser does.
+fn Model.on_screen(self, theme: Str, layers: [Text]) -> Paint? {
+  if not layers.all(it => @color_names(theme).has(it)) { return none }
+  paints = layers.map(it => @paint("{theme}/{it}"))
+  if not paints.any(it => it.alpha == 255) { return none }
+
+  var screen = Paint { rgb: [0, 0, 0], alpha: 0 }
+  for paint in reverse paints { screen = over(paint, screen) }
+  screen
+}
+
+// sRGB's curve, from IEC 61966-2-1.
+fn linear(paint: Paint) -> List<F64> {
+  paint.rgb
+    .map(it => F64(it) / 255.0)
+    .map(it => if it <= 0.04045 { it / 12.92 } else { ((it + 0.055) / 1.055).pow(2.4) })
+}
+
+fn times(rows: Matrix, values: [F64]) -> List<F64> {
+  rows.map(row => row[0] * values[0] + row[1] * values[1] + row[2] * values[2])
+}
+
+fn seen(rows: Matrix, paint: Paint) -> Paint {
+  rgb = times(rows, linear(paint))
+    .map(it => it.clamp(0.0, 1.0))
+    .map(it => if it <= 0.0031308 { it * 12.92 } else { 1.055 * it.pow(1.0 / 2.4) - 0.055 })
+    .map(it => (it * 255.0).round().to_int() else panic("it's finite"))
+  Paint { rgb, alpha: 255 }
+}
+
+// From WCAG 2.
+fn ratio(a: Paint, b: Paint) -> F64 {
+  lights = [a, b].map(it => times([[0.2126, 0.7152, 0.0722]], linear(it))[0] + 0.05)
+  max(lights[0] / lights[1], lights[1] / lights[0])
+}
+
+fn apart(a: Paint, b: Paint) -> F64 {
+  (black, white) = (Paint { rgb: [0, 0, 0], alpha: 255 }, Paint { rgb: [255, 255, 255], alpha: 255 })
+  100.0 * (distance(a, b) / distance(black, white))
+}
+
+fn distance(a: Paint, b: Paint) -> F64 {
+  (from, to) = (oklab(a), oklab(b))
+  List.filled_by(3, i => (from[i] - to[i]).powi(2)).sum().sqrt()
+}
+
+// From Björn Ottosson, "A perceptual color space for image processing" (2020).
+fn oklab(paint: Paint) -> List<F64> {
+  to_cones: Matrix = [
+    [0.4122214708, 0.5363325363, 0.0514459929],
+    [0.2119034982, 0.6806995451, 0.1073969566],
+    [0.0883024619, 0.2817188376, 0.6299787005],
+  ]
+
+  to_lab: Matrix = [
+    [0.2104542553, 0.7936177850, -0.0040720468],
+    [1.9779984951, -2.4285922050, 0.4505937099],
+    [0.0259040371, 0.7827717662, -0.8086757660],
+  ]
+
+  times(to_lab, times(to_cones, linear(paint)).map(it => it.cbrt()))
+}

@@ -2,6 +2,7 @@ import json
 import random
 import ./design { Change }
 import ./drawn
+import ./explanation
 import ./model { Model }
 import ./samples { design_of, sound_but, sound_json }
 
@@ -45,7 +46,8 @@ fn expect_model_review(design: Design, model: Model) -> Bool {
       :color_loop(steps) => expect model.is_loop(steps.map(it => it.text()))
       :unknown_parent(_, _) => expect model.has_unknown_reference()
       :unknown_color(_, _) => expect model.has_unknown_reference()
-      else => panic("a drawn family is small")
+      :unknown_checked_theme(_, _) => expect model.has_unknown_reference()
+      :too_many(_, _) => panic("a drawn family is small")
     }
 
     return false
@@ -53,6 +55,18 @@ fn expect_model_review(design: Design, model: Model) -> Bool {
 
   expect not model.has_loop() and not model.has_unknown_reference()
   expect json.decode<Map<Text, Map<Text, Text>>>(json.encode(review.tables)) == model.tables()
+  expect review.failed.map(it => "{it.theme} {it.check}").sorted() == model.failures()
+  expect (review.approval() is not none) == model.failures().is_empty()
+
+  // A slip may move a number without moving it past its limit.
+  for theme, _ in review.tables {
+    for name, _ in design.checks {
+      measured = explanation.explain(review, Trial { theme, check: name }).measurements
+      expect Map.of(measured, it => (it.vision, F64(it.measured.units)))
+        == (model.scores(theme, name) else Map())
+    }
+  }
+
   true
 }
 
