@@ -1,6 +1,6 @@
 // What the designer asks of a theme's colors, and whether one table of them meets it.
 import json { Json }
-import ./color { Color, ColorTable, flatten }
+import ./color { Color, ColorTable, flatten, painted }
 import ./name { Name }
 import ./vision { Matrix, Score, seen_with }
 
@@ -55,9 +55,14 @@ pub type Sample = pair(Color, Color) | missing(Text) | translucent(Text)
 
 pub fn Check.sample(self, table: ColorTable) -> Sample {
   claim if result is :pair(a, b) { a.is_opaque() and b.is_opaque() }
+  claim match result {
+    :pair(a, b) => compared(self, table) == (a, b)
+    else => compared(self, table) is none
+  }
 
   var layers = List<Color>()
   for name in @layers() { layers.push(table.get(name) else return :missing(name)) }
+  prove colors_named(@layers(), table) == layers
 
   [first, second] = @subjects()
   top = table.get(first) else return :missing(first)
@@ -67,6 +72,7 @@ pub fn Check.sample(self, table: ColorTable) -> Sample {
     :difference(_) => layers[..]
   }
 
+  prove if self is :contrast(_) { [other] + behind_other == layers }
   :pair(
     flatten([top] + layers) else return :translucent(first),
     flatten([other] + behind_other) else return :translucent(second),
@@ -90,9 +96,31 @@ pub fn Check.passes(self, table: ColorTable, visions: Visions) -> Bool {
 
 // What it means to meet a check, which the claims about releases and suggestions rest on.
 pub spec fn is_met(wanted: Check, table: ColorTable, visions: Visions) -> Bool {
-  wanted.sample(table) is :pair(a, b)
+  compared(wanted, table) is some((a, b))
     and is_enough(wanted, vision.typical, a, b)
     and every _, matrix in visions { is_enough(wanted, matrix, a, b) }
+}
+
+// Text is compared with what it's on. Two colors are compared when each is on the same layers.
+spec fn compared(wanted: Check, table: ColorTable) -> (Color, Color)? {
+  match wanted {
+    :contrast(it) => (try on_top(it.text, it.on, table), try stacked(it.on, table))
+    :difference(it) => {
+      (try on_top(it.colors[0], it.on, table), try on_top(it.colors[1], it.on, table))
+    }
+  }
+}
+
+spec fn on_top(name: Str, layers: [Name], table: ColorTable) -> Color? {
+  painted([try table.get(name)] + try colors_named(layers, table))
+}
+
+spec fn stacked(layers: [Name], table: ColorTable) -> Color? {
+  painted(try colors_named(layers, table))
+}
+
+spec fn colors_named(names: [Name], table: ColorTable) -> [Color]? {
+  if names.all(name => table.has(name)) { names.map(name => table[name]) } else { none }
 }
 
 spec fn is_enough(wanted: Check, matrix: Matrix, a: Color, b: Color) -> Bool {

@@ -79,11 +79,23 @@ pub fn Color.over(self, below: Color) -> Color {
 // What's seen of these layers, which are listed from the top down. Returns none if no layer is
 // opaque, since that depends on what an app puts behind them.
 pub fn flatten(layers: [Color]) -> Color? {
+  claim result == painted(layers)
   claim (result is not none) == layers.any(layer => layer.is_opaque())
   claim if result is some(seen) { seen.is_opaque() }
 
   bottom = try layers.find_where(layer => layer.is_opaque())
   var seen = layers[bottom]
-  for layer in reverse layers[..bottom] { seen = layer.over(seen) }
+  for at, layer in reverse layers[..bottom] {
+    invariant painted(layers[at..]) == seen
+
+    seen = layer.over(seen)
+  }
+
   seen
+}
+
+// The top layer hides the others if it's opaque, and otherwise is painted on what they show.
+pub spec fn painted(layers: [Color]) -> Color? {
+  top = layers.first() else return none
+  if top.alpha == 255 { top } else { top.over(try painted(layers[1..])) }
 }

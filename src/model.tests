@@ -145,7 +145,9 @@ fn Model.operand(self, word: Str, from: Str) -> Paint {
   Paint { rgb: values[..3], alpha: values.get(3) else 255 }
 }
 
-fn percent(word: Str) -> Int { word.trim_suffix("%").to_int() else panic("it's a percentage") }
+fn percent(word: Str) -> Int {
+  word.trim_suffix("%").to_int() else panic("it's a percentage")
+}
 
 data Paint { rgb: List<Int>, alpha: Int }
 
@@ -155,7 +157,11 @@ fn Paint.written(self) -> Text {
 
 // A half goes up. Where nothing can be seen, the color is black.
 fn nearest(amount: Int, whole: Int) -> Int {
-  if whole == 0 { 0 } else { amount / whole + if 2 * (amount % whole) >= whole { 1 } else { 0 } }
+  if whole == 0 {
+    0
+  } else {
+    amount / whole + if 2 * (amount % whole) >= whole { 1 } else { 0 }
+  }
 }
 
 // CSS's color-mix, which multiplies each color by its opacity first.
@@ -245,7 +251,8 @@ fn ratio(a: Paint, b: Paint) -> F64 {
 }
 
 fn apart(a: Paint, b: Paint) -> F64 {
-  (black, white) = (Paint { rgb: [0, 0, 0], alpha: 255 }, Paint { rgb: [255, 255, 255], alpha: 255 })
+  (black, white) =
+    (Paint { rgb: [0, 0, 0], alpha: 255 }, Paint { rgb: [255, 255, 255], alpha: 255 })
   100.0 * (distance(a, b) / distance(black, white))
 }
 
