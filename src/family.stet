@@ -1,4 +1,6 @@
 // A family of themes that inherit from one another, and how it's resolved into plain colors.
+part proofs/family
+
 import json { Json }
 import ./color { Color, ColorTable }
 import ./formula { Formula, Reference }
@@ -33,16 +35,79 @@ pub type Family {
   pub readonly themes: Themes,
   lineages: Map<Text, List<Text>>,  // Each theme, then its parent, and so on.
 }
+  claim every theme: Text { @lineages.has(theme) == @themes.has(theme) }
+  claim every theme, line in @lineages { is_lineage(@themes, line) and line[0] == theme }
+
+spec fn parent_of(themes: Themes, theme: Text) -> Text? { (try themes.get(theme)).parent }
+
+// Each is a theme, and is followed by its parent.
+spec fn follows_parents(themes: Themes, line: [Text]) -> Bool {
+  (every theme in line { themes.has(theme) })
+    and every i in 1..line.size { parent_of(themes, line[i - 1]) == line[i] }
+}
+
+spec fn is_lineage(themes: Themes, line: [Text]) -> Bool {
+  line.size > 0 and follows_parents(themes, line) and parent_of(themes, line[line.size - 1]) is none
+}
+
+spec fn is_parent_loop(themes: Themes, steps: [Text]) -> Bool {
+  is_one_round(steps) and follows_parents(themes, steps)
+}
+
+// The last step is the first again, and no other is repeated.
+spec fn is_one_round<T: Exact>(steps: [T]) -> Bool {
+  steps.size >= 2 and steps[0] == steps[steps.size - 1] and has_no_repeat(steps[..steps.size - 1])
+}
+
+spec fn has_no_repeat<T: Exact>(steps: [T]) -> Bool {
+  every i in 0..steps.size {
+    every earlier in 0..i { steps[earlier] != steps[i] }
+  }
+}
+
+spec fn is_parent_flaw(themes: Themes, flaw: Flaw) -> Bool {
+  match flaw {
+    :parent_loop(steps) => is_parent_loop(themes, steps)
+    :unknown_parent(theme, parent) => parent_of(themes, theme) == parent and not themes.has(parent)
+    else => false
+  }
+}
 
 pub fn Family.of(take themes: Themes) -> Family {
+  claim if succeeds { identical(result.themes, old themes) }
+
+  // Themes are refused if their parents loop, and only for a flaw that they really have.
+  claim if succeeds {
+    every steps: List<Text> { not is_parent_loop(old themes, steps) }
+  }
+
+  claim if fails Flaw(flaw) { is_parent_flaw(old themes, flaw) }
+
   var lineages = Map<Text, List<Text>>()
-  for name, _ in themes { lineages[name] = lineage(themes, name) }
+  for name, _ in themes {
+    invariant every theme, line in lineages { is_lineage(themes, line) and line[0] == theme }
+
+    lineages[name] = lineage(themes, name)
+  }
+
+  prove every theme: Text { lineages.has(theme) == themes.has(theme) }
+  prove every steps: List<Text> { not is_parent_loop(themes, steps) } by {
+    if is_parent_loop(themes, steps) { lineage_rules_out_loop(themes, lineages[steps[0]], steps) }
+  }
+
   Family { themes, lineages }
 }
 
 fn lineage(themes: Themes, name: Str) -> List<Text> {
+  proved require themes.has(name)
+  claim if succeeds { is_lineage(themes, result) and result[0] == name }
+  claim if fails Flaw(flaw) { is_parent_flaw(themes, flaw) }
+
   var line: List<Text> = [name]
   while themes[line[line.size - 1]].parent is some(parent) {
+    invariant line.size > 0 and line[0] == name
+    invariant follows_parents(themes, line) and has_no_repeat(line)
+
     if not themes.has(parent) { fail Flaw.unknown_parent(line[line.size - 1], parent) }
     if line.find(parent) is some(start) { fail Flaw.parent_loop(line[start..] + [parent]) }
     line.push(parent)
@@ -53,7 +118,29 @@ fn lineage(themes: Themes, name: Str) -> List<Text> {
 
 // Whether this theme is `ancestor`, or inherits from it.
 pub fn Family.descends(self, theme: Str, ancestor: Str) -> Bool {
-  @lineages.get(theme) is some(line) and line.has(ancestor)
+  claim result == inherits(@themes, theme, ancestor)
+
+  line = @lineages.get(theme) else return false
+  prove every generations: Size {
+    forebear(@themes, theme, generations) == line.get(generations)
+  } by {
+    lineage_lists_forebears(@themes, line, generations)
+  }
+
+  prove if line.find(ancestor) is some(at) { forebear(@themes, theme, at) == ancestor }
+  line.has(ancestor)
+}
+
+pub spec fn inherits(themes: Themes, theme: Text, ancestor: Text) -> Bool {
+  themes.has(theme) and any generations: Size { forebear(themes, theme, generations) == ancestor }
+}
+
+spec fn forebear(themes: Themes, theme: Text, generations: Int) -> Text? {
+  if generations <= 0 {
+    theme
+  } else {
+    parent_of(themes, try forebear(themes, theme, generations - 1))
+  }
 }
 
 // The nearest theme that defines this color, starting from the place's own.

@@ -1,7 +1,7 @@
 // Makes every check on every theme. Only this module can approve a design for release.
 import ./checks { Check, is_met }
 import ./design { Design }
-import ./family { Family, Flaw, Tables }
+import ./family { Family, Flaw, Tables, Themes, inherits }
 
 // One check, as it's made on one theme.
 pub data Trial { theme: Text, check: Text }
@@ -22,7 +22,7 @@ pub type Review {
 spec fn is_failure(design: Design, family: Family, tables: Tables, trial: Trial) -> Bool {
   tables.get(trial.theme) is some(table)
     and design.checks.get(trial.check) is some(wanted)
-    and applies(wanted, family, trial.theme)
+    and covers(wanted, family.themes, trial.theme)
     and not is_met(wanted, table, design.visions)
 }
 
@@ -34,7 +34,7 @@ spec fn lists_every_failure(
 ) -> Bool {
   every theme, table in tables {
     every name, wanted in design.checks {
-      if applies(wanted, family, theme) and not is_met(wanted, table, design.visions) {
+      if covers(wanted, family.themes, theme) and not is_met(wanted, table, design.visions) {
         failed.has(Trial { theme, check: name })
       }
     }
@@ -80,9 +80,20 @@ fn failures(design: Design, family: Family, tables: Tables) -> List<Trial> {
 }
 
 fn applies(wanted: Check, family: Family, theme: Str) -> Bool {
-  claim if wanted.theme() is none { result }
+  claim result == covers(wanted, family.themes, theme)
 
   family.descends(theme, wanted.theme() else return true)
+}
+
+// A check covers every theme, unless it names one. Then it covers that theme and its descendants.
+spec fn covers(wanted: Check, themes: Themes, theme: Text) -> Bool {
+  opaque
+  named = match wanted {
+    :contrast(it) => it.theme
+    :difference(it) => it.theme
+  }
+
+  if named is some(ancestor) { inherits(themes, theme, ancestor) } else { true }
 }
 
 // The trials that `earlier` made on themes that are still here, and that are no longer made. A new
@@ -108,7 +119,9 @@ pub type Approved { pub readonly review: Review }
   // No theme fails a check that applies to it.
   claim every theme, table in @review.tables {
     every _, wanted in @review.design.checks {
-      if applies(wanted, @review.family, theme) { is_met(wanted, table, @review.design.visions) }
+      if covers(wanted, @review.design.themes, theme) {
+        is_met(wanted, table, @review.design.visions)
+      }
     }
   }
 
