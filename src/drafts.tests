@@ -39,6 +39,22 @@ test "a draft with a loop is refused, and the loop is named" {
   })
 }
 
+test "a draft whose themes inherit from one another is refused, and the loop is named" {
+  with_server(() => {
+    (change, steps) = each(
+      (`{"themes": {"a": {"parent": "a"}}}`, `["a","a"]`),
+      (
+        `{"themes": {"d": {"parent": "a"}, "a": {"parent": "b"}, "b": {"parent": "c"}, "c": {"parent": "a"}}}`,
+        `["a","b","c","a"]`,
+      ),
+    )
+
+    reply = log_in("dee").post("/drafts", draft_body(change))
+    expect reply.status() == 422 and reply.text_at("error") == "circular_reference"
+    expect reply.json_at("loop") == steps
+  })
+}
+
 test "a contributor can't touch a check, a vision or someone else's draft" {
   with_server(() => {
     dee = log_in("dee")

@@ -3,7 +3,7 @@ part proofs/family
 
 import json { Json }
 import ./color { Color, ColorTable }
-import ./formula { Formula, Reference }
+import ./formula { Formula, Operand, Reference }
 import ./name { Name }
 
 pub data Theme is Json { parent: Name? = none, colors: Map<Name, Formula> = Map() }
@@ -149,7 +149,54 @@ fn Family.definer(self, place: Place) -> read Text? {
 }
 
 fn Family.formula(self, place: Place) -> Formula? {
+  claim result == @definition(place)
+
+  proof if @lineages.get(place.theme) is some(line) { nearest_is_first(@themes, line, place.color) }
   @themes[try @definer(place)].colors[place.color]
+}
+
+spec fn Family.definition(self, place: Place) -> Formula? {
+  nearest(@themes, try @lineages.get(place.theme), place.color)
+}
+
+// A theme has every color of its parent that it doesn't define itself.
+spec fn nearest(themes: Themes, line: [Text], color: Text) -> Formula? {
+  own = try themes.get(try line.first())
+  own.colors.get(color) else nearest(themes, line[1..], color)
+}
+
+// Whether the formula of one place, its own or inherited, refers to the other.
+spec fn Family.needs(self, place: Place, other: Place) -> Bool {
+  formula = @definition(place) else return false
+  match formula {
+    :plain(a) | :fade(a, _) => means(a, place.theme, other)
+    :mix(a, b, _) | :over(a, b) => means(a, place.theme, other) or means(b, place.theme, other)
+  }
+}
+
+spec fn means(operand: Operand, theme: Text, place: Place) -> Bool {
+  operand is :reference(it) and place.color == it.color and place.theme == (it.theme else theme)
+}
+
+spec fn Family.is_chain(self, steps: [Place]) -> Bool {
+  every i in 1..steps.size { @needs(steps[i - 1], steps[i]) }
+}
+
+spec fn Family.is_color_loop(self, steps: [Place]) -> Bool {
+  is_one_round(steps) and @is_chain(steps)
+}
+
+spec fn Family.is_on_loop(self, place: Place) -> Bool {
+  opaque
+  any steps: List<Place> { @is_color_loop(steps) and steps.has(place) }
+}
+
+spec fn Family.is_color_flaw(self, flaw: Flaw) -> Bool {
+  match flaw {
+    :color_loop(steps) => @is_color_loop(steps)
+    :unknown_color(wanted, by) => @needs(by, wanted) and @definition(wanted) is none
+    else => false
+  }
 }
 
 // Where this color's value is written out, past any inheritance and plain references. Returns none
@@ -173,9 +220,28 @@ pub fn Family.set_color(edit self, place: Place, color: Color) {
 
 // A theme's own and inherited colors, in alphabetical order.
 fn Family.color_names(self, theme: Str) -> List<Text> {
+  claim every color: Text {
+    result.has(color) == (@definition(Place { theme, color }) is not none)
+  }
+
   var names = Set<Text>()
-  for ancestor in @lineages[theme] {
+  line = @lineages[theme]
+  for done, ancestor in line {
+    invariant every color: Text {
+      names.has(color) == any i in 0..done { @themes[line[i]].colors.has(color) }
+    }
+
+    spec before = names
     for name, _ in @themes[ancestor].colors { names.add(name) }
+    prove every color: Text {
+      names.has(color) == (before.has(color) or @themes[ancestor].colors.has(color))
+    }
+  }
+
+  prove every color: Text {
+    names.has(color) == (@definition(Place { theme, color }) is not none)
+  } by {
+    nearest_is_first(@themes, line, color)
   }
 
   names.keys().sorted()
@@ -186,16 +252,36 @@ pub fn Family.resolve(self) -> Tables {
     every name, _ in @themes { result.has(name) }
   }
 
+  // A family is refused if its colors loop, and only for a flaw that it really has.
+  claim if succeeds {
+    every place: Place { not @is_on_loop(place) }
+  }
+
+  claim if fails Flaw(flaw) { @is_color_flaw(flaw) }
+
   var resolver = Resolver.new(), tables = Tables()
   for theme, _ in @themes {
+    invariant resolver.is_sound(self)
+    invariant every place: Place {
+      if tables.has(place.theme) and @definition(place) is not none { resolver.known.has(place) }
+    }
+
     var table = ColorTable()
-    for color in @color_names(theme) {
+    names = @color_names(theme)
+    for done, color in names {
+      invariant resolver.is_sound(self)
+      invariant every i in 0..done { resolver.known.has(Place { theme, color: names[i] }) }
+      invariant every place: Place {
+        if tables.has(place.theme) and @definition(place) is not none { resolver.known.has(place) }
+      }
+
       table[color] = resolver.color(self, Place { theme, color }) else panic("the theme has it")
     }
 
     tables[theme] = table
   }
 
+  prove every place: Place { not @is_on_loop(place) } by { loop_goes_on(self, place) }
   tables
 }
 
@@ -204,17 +290,36 @@ pub type Resolver { known: Map<Place, Color> }
 
 pub fn Resolver.new() -> Resolver { Resolver { known: Map() } }
 
+spec fn Resolver.is_sound(self, family: Family) -> Bool {
+  every place, _ in @known { not family.is_on_loop(place) }
+}
+
 pub fn Resolver.known_count(self) -> Int { @known.size }
 
 // Returns none if the family has no such color. A chain of references may be as long as the family
 // is large, so this keeps its own stack.
 pub fn Resolver.color(edit self, family: Family, wanted: Place) -> Color? {
+  claim if fails Flaw(flaw) { family.is_color_flaw(flaw) }
+  claim if succeeds { result == @known.get(wanted) }
+  claim if (old self).is_sound(family) { @is_sound(family) }
+  claim every place, _ in old @known { @known.has(place) }
+
   if @known.get(wanted) is some(color) { return color }
 
   var path: List<(Place, Formula)> = [(wanted, try family.formula(wanted))]
   var started = Set.of([wanted])
   while path.last() is some((place, formula)) {
+    invariant every step in path { family.definition(step.0) == step.1 and started.has(step.0) }
+    invariant every i in 1..path.size { family.needs(path[i - 1].0, path[i].0) }
+    invariant every i in 0..path.size {
+      every earlier in 0..i { path[earlier].0 != path[i].0 }
+    }
+
+    invariant if (old self).is_sound(family) { @is_sound(family) }
+    invariant every other, _ in old @known { @known.has(other) }
+
     needed = formula.references().map(reference => target(reference, place))
+    prove every other: Place { needed.has(other) == family.needs(place, other) }
     if needed.first_where(other => not @known.has(other)) is some(next) {
       // A place that's started and isn't known is still on the path.
       if started.has(next) {
@@ -224,6 +329,7 @@ pub fn Resolver.color(edit self, family: Family, wanted: Place) -> Color? {
       started.add(next)
       path.push((next, family.formula(next) else fail Flaw.unknown_color(next, place)))
     } else {
+      prove if @is_sound(family) { not family.is_on_loop(place) } by { loop_goes_on(family, place) }
       @known[place] = formula.value(reference => @known.get(target(reference, place)))
         else panic("its references are known")
       _ = path.pop()

@@ -17,6 +17,18 @@ pub fn checks_failed(take report: Report) -> Response {
 }
 
 fn refusal(flaw: Flaw) -> Refusal {
+  // No step of a loop is left out, however long it is.
+  claim match flaw {
+    :parent_loop(themes) => result.error == "circular_reference" and result.steps == themes
+    :color_loop(places) => {
+      result.error == "circular_reference"
+        and result.steps is some(steps)
+        and steps.size == places.size
+        and every i, place in places { steps[i] == place.text() }
+    }
+    else => result.steps is none
+  }
+
   match flaw {
     :parent_loop(themes) => circular("These themes inherit from one another", themes)
     :color_loop(places) =>

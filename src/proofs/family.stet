@@ -20,3 +20,31 @@ proof fn lineage_lists_forebears(themes: Themes, line: [Text], generations: Int)
 
   if generations > 0 { lineage_lists_forebears(themes, line, generations - 1) }
 }
+
+proof fn nearest_is_first(themes: Themes, line: [Text], color: Text) {
+  require every theme in line { themes.has(theme) }
+  claim match line.find_where(theme => themes[theme].colors.has(color)) {
+    some(at) => nearest(themes, line, color) == themes[line[at]].colors[color]
+    none => nearest(themes, line, color) is none
+  }
+
+  if line.size > 0 { nearest_is_first(themes, line[1..], color) }
+}
+
+// So a place isn't on a loop if none that it needs is.
+proof fn loop_goes_on(family: Family, place: Place) {
+  claim if family.is_on_loop(place) {
+    any next: Place { family.needs(place, next) and family.is_on_loop(next) }
+  }
+
+  prove every steps: List<Place> {
+    if family.is_color_loop(steps) and steps.has(place) {
+      any next: Place { family.needs(place, next) and family.is_on_loop(next) }
+    }
+  } by {
+    if steps.find(place) is some(at) {
+      prove at < steps.size - 1
+      prove family.needs(place, steps[at + 1]) and family.is_on_loop(steps[at + 1])
+    }
+  }
+}
