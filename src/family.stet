@@ -247,10 +247,47 @@ fn Family.color_names(self, theme: Str) -> List<Text> {
   names.keys().sorted()
 }
 
-pub fn Family.resolve(self) -> Tables {
-  claim if succeeds {
-    every name, _ in @themes { result.has(name) }
+// Each theme has a table of just its own and inherited colors, and each of those is what its
+// formula makes of the others. With no loop, only one set of tables does that.
+pub spec fn Family.resolves_to(self, tables: Tables) -> Bool {
+  opaque
+  (every theme: Text { tables.has(theme) == @themes.has(theme) }) and every place: Place {
+    match color_at(tables, place) {
+      some(color) => @value(place, other => color_at(tables, other)) == color
+      none => @definition(place) is none
+    }
   }
+}
+
+spec fn color_at(tables: Tables, place: Place) -> Color? {
+  (try tables.get(place.theme)).get(place.color)
+}
+
+spec fn Family.value(self, place: Place, color_of: fn(Place) -> Color?) -> Color? {
+  formula = try @definition(place)
+  match formula {
+    :plain(a) => meaning(a, place.theme, color_of)
+    :mix(a, b, amount) => {
+      (try meaning(a, place.theme, color_of)).mixed_with(
+        try meaning(b, place.theme, color_of),
+        amount,
+      )
+    }
+    :fade(a, amount) => (try meaning(a, place.theme, color_of)).faded_to(amount)
+    :over(a, b) =>
+      (try meaning(a, place.theme, color_of)).over(try meaning(b, place.theme, color_of))
+  }
+}
+
+spec fn meaning(operand: Operand, theme: Text, color_of: fn(Place) -> Color?) -> Color? {
+  match operand {
+    :literal(color) => color
+    :reference(it) => color_of(Place { theme: it.theme else theme, color: it.color })
+  }
+}
+
+pub fn Family.resolve(self) -> Tables {
+  claim if succeeds { @resolves_to(result) }
 
   // A family is refused if its colors loop, and only for a flaw that it really has.
   claim if succeeds {
@@ -261,19 +298,14 @@ pub fn Family.resolve(self) -> Tables {
 
   var resolver = Resolver.new(), tables = Tables()
   for theme, _ in @themes {
-    invariant resolver.is_sound(self)
-    invariant every place: Place {
-      if tables.has(place.theme) and @definition(place) is not none { resolver.known.has(place) }
-    }
+    invariant resolver.is_sound(self) and resolver.has_filled(self, tables)
 
     var table = ColorTable()
     names = @color_names(theme)
     for done, color in names {
-      invariant resolver.is_sound(self)
-      invariant every i in 0..done { resolver.known.has(Place { theme, color: names[i] }) }
-      invariant every place: Place {
-        if tables.has(place.theme) and @definition(place) is not none { resolver.known.has(place) }
-      }
+      invariant resolver.is_sound(self) and resolver.has_filled(self, tables)
+      invariant every i in 0..done { table.has(names[i]) }
+      invariant every name, it in table { resolver.known.get(Place { theme, color: name }) == it }
 
       table[color] = resolver.color(self, Place { theme, color }) else panic("the theme has it")
     }
@@ -281,6 +313,8 @@ pub fn Family.resolve(self) -> Tables {
     tables[theme] = table
   }
 
+  prove every theme: Text { tables.has(theme) == @themes.has(theme) }
+  proof filled_tables_are_resolved(self, resolver, tables)
   prove every place: Place { not @is_on_loop(place) } by { loop_goes_on(self, place) }
   tables
 }
@@ -291,7 +325,23 @@ pub type Resolver { known: Map<Place, Color> }
 pub fn Resolver.new() -> Resolver { Resolver { known: Map() } }
 
 spec fn Resolver.is_sound(self, family: Family) -> Bool {
-  every place, _ in @known { not family.is_on_loop(place) }
+  every place, color in @known {
+    not family.is_on_loop(place) and family.is_value_in(@known, place, color)
+  }
+}
+
+spec fn Family.is_value_in(self, known: Map<Place, Color>, place: Place, color: Color) -> Bool {
+  opaque
+  @value(place, other => known.get(other)) == color
+}
+
+spec fn Resolver.has_filled(self, family: Family, tables: Tables) -> Bool {
+  every place: Place {
+    match color_at(tables, place) {
+      some(color) => @known.get(place) == color
+      none => not tables.has(place.theme) or family.definition(place) is none
+    }
+  }
 }
 
 pub fn Resolver.known_count(self) -> Int { @known.size }
@@ -302,7 +352,7 @@ pub fn Resolver.color(edit self, family: Family, wanted: Place) -> Color? {
   claim if fails Flaw(flaw) { family.is_color_flaw(flaw) }
   claim if succeeds { result == @known.get(wanted) }
   claim if (old self).is_sound(family) { @is_sound(family) }
-  claim every place, _ in old @known { @known.has(place) }
+  claim every place, color in old @known { @known.get(place) == color }
 
   if @known.get(wanted) is some(color) { return color }
 
@@ -316,7 +366,8 @@ pub fn Resolver.color(edit self, family: Family, wanted: Place) -> Color? {
     }
 
     invariant if (old self).is_sound(family) { @is_sound(family) }
-    invariant every other, _ in old @known { @known.has(other) }
+    invariant every other, color in old @known { @known.get(other) == color }
+    invariant every step in path { not @known.has(step.0) }
 
     needed = formula.references().map(reference => target(reference, place))
     prove every other: Place { needed.has(other) == family.needs(place, other) }
@@ -330,8 +381,16 @@ pub fn Resolver.color(edit self, family: Family, wanted: Place) -> Color? {
       path.push((next, family.formula(next) else fail Flaw.unknown_color(next, place)))
     } else {
       prove if @is_sound(family) { not family.is_on_loop(place) } by { loop_goes_on(family, place) }
+      spec before = @known
       @known[place] = formula.value(reference => @known.get(target(reference, place)))
         else panic("its references are known")
+      prove family.is_value_in(before, place, @known[place])
+      prove every other, color in @known {
+        if family.is_value_in(before, other, color) { family.is_value_in(@known, other, color) }
+      } by {
+        value_stays(family, before, @known, other, color)
+      }
+
       _ = path.pop()
     }
   }

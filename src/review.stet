@@ -15,6 +15,7 @@ pub type Review {
   claim identical(@family.themes, @design.themes)
     and @family.resolve() returns tables
     and identical(tables, @tables)
+  claim @family.resolves_to(@tables)
   claim every name, _ in @design.themes { @tables.has(name) }
   claim lists_every_failure(@design, @family, @tables, @failed)
   claim every trial in @failed { is_failure(@design, @family, @tables, trial) }

@@ -48,3 +48,22 @@ proof fn loop_goes_on(family: Family, place: Place) {
     }
   }
 }
+
+proof fn value_stays(
+  family: Family,
+  before: Map<Place, Color>,
+  after: Map<Place, Color>,
+  place: Place,
+  color: Color,
+) {
+  require every other, it in before { after.get(other) == it }
+  claim if family.is_value_in(before, place, color) { family.is_value_in(after, place, color) }
+}
+
+proof fn filled_tables_are_resolved(family: Family, resolver: Resolver, tables: Tables) {
+  require resolver.is_sound(family), resolver.has_filled(family, tables)
+  require every theme: Text { tables.has(theme) == family.themes.has(theme) }
+  claim family.resolves_to(tables)
+
+  prove every place: Place { color_at(tables, place) == resolver.known.get(place) }
+}
