@@ -38,7 +38,21 @@ pub fn Design.changed_by(take self, change: Change) -> Design {
     result.checks == old @checks and result.visions == old @visions
   }
 
+  claim is_patched(old @visions, change.visions, result.visions)
+  claim is_patched(old @checks, change.checks, result.checks)
+  claim every name: Name {
+    is_theme_changed((old @themes).get(name), change.themes.get(name), result.themes.get(name))
+  }
+
   for name, wanted in change.themes {
+    invariant every other: Name {
+      if not _rest.has(other) and change.themes.get(other) is some(some(it)) {
+        is_theme_changed((old @themes).get(other), it, @themes.get(other))
+      } else {
+        identical(@themes.get(other), (old @themes).get(other))
+      }
+    }
+
     if wanted is some(theme_change) {
       edit theme = @themes.get_or_insert(name, Theme {})
       if theme_change.parent is some(parent) { theme.parent = parent }
@@ -52,11 +66,45 @@ pub fn Design.changed_by(take self, change: Change) -> Design {
   self
 }
 
+// A theme that's named is made if it isn't there, and keeps the parent and colors that aren't
+// named.
+spec fn is_theme_changed(before: Theme?, wanted: ThemeChange??, after: Theme?) -> Bool {
+  match wanted {
+    none => identical(after, before)
+    some(none) => after is none
+    some(some(change)) => {
+      earlier = before else Theme {}
+      after is some(theme)
+        and theme.parent == (change.parent else earlier.parent)
+        and is_patched(earlier.colors, change.colors, theme.colors)
+    }
+  }
+}
+
+spec fn is_patched<T: Copy + Owned>(
+  before: Map<Name, T>,
+  changes: Map<Name, T?>,
+  after: Map<Name, T>,
+) -> Bool {
+  every name: Name {
+    identical(after.get(name), changes.get(name) else before.get(name))
+  }
+}
+
 fn patch<T: Copy + Owned>(edit entries: Map<Name, T>, changes: Map<Name, T?>) {
   claim if changes.is_empty() { identical(entries, old entries) }
+  claim is_patched(old entries, changes, entries)
 
   proof maps_go_by_entries()
   for name, wanted in changes {
+    invariant every other: Name {
+      if not _rest.has(other) and changes.get(other) is some(some(it)) {
+        identical(entries.get(other), some(it))
+      } else {
+        identical(entries.get(other), (old entries).get(other))
+      }
+    }
+
     if wanted is some(value) { entries[name] = value }
   }
 
