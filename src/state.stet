@@ -74,19 +74,40 @@ pub fn State.reviewed_draft(self, reviewed: Reviewed) -> Draft {
 
 // Makes the next release, and closes its draft.
 pub fn State.publish(edit self, tx: Tx, reviewed: Reviewed, approved: Approved) -> Release {
+  // The design that's saved is the approved one, which the named draft makes of the named release.
   claim if succeeds {
     (old @drafts).row(reviewed.draft) is some(draft)
       and draft.revision == reviewed.revision
       and reviewed.based_on == old @latest()
+      and approved.review.design == (old self).design().changed_by(draft.change)
   }
 
   claim if succeeds {
-    every theme, table in approved.review.tables {
-      @tables.row((reviewed.based_on + 1, theme)) is some(saved) and identical(saved, table)
+    @latest() == reviewed.based_on + 1
+      and identical(@design(), approved.review.design)
+      and @releases.differs_only_at(old @releases, @latest())
+      and @drafts.row(reviewed.draft) is none
+      and @drafts.differs_only_at(old @drafts, reviewed.draft)
+  }
+
+  // Its tables are saved, and no others.
+  claim if succeeds {
+    every key: (Int, Text) {
+      if key.0 == @latest() and approved.review.tables.get(key.1) is some(table) {
+        identical(@tables.row(key), some(table))
+      } else {
+        identical(@tables.row(key), (old @tables).row(key))
+      }
     }
   }
 
   draft = @reviewed_draft(reviewed)
+
+  // The approval was made before this write, so no proof can tell what it was made from.
+  if approved.review.design != @design().changed_by(draft.change) {
+    panic("the approval is for this draft, on top of the latest release")
+  }
+
   number = @latest() + 1
   release = Release {
     title: draft.title,
@@ -96,7 +117,20 @@ pub fn State.publish(edit self, tx: Tx, reviewed: Reviewed, approved: Approved) 
   }
 
   @releases.insert(number, release)
-  for theme, table in approved.review.tables { @tables.insert((number, theme), table) }
+  for theme, table in approved.review.tables {
+    invariant every key: (Int, Text) {
+      if key.0 == number
+          and not _rest.has(key.1)
+          and approved.review.tables.get(key.1) is some(it) {
+        identical(@tables.row(key), some(it))
+      } else {
+        identical(@tables.row(key), (old @tables).row(key))
+      }
+    }
+
+    @tables.insert((number, theme), table)
+  }
+
   @drafts.remove(reviewed.draft)
   release
 }

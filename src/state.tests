@@ -1,5 +1,7 @@
 // These tests break each rule in `State.rules` on purpose. The routes never do, so nothing else
 // would notice if a rule were weakened.
+import sim
+import tasks
 
 fn draft_by(author: Str, change_json: Str = "\{}", revision: Revision = 1) -> Draft {
   change = json.decode<Change>(change_json) catch _ { panic("that isn't a change") }
@@ -58,4 +60,26 @@ test "an edited draft has a new revision" {
   change_json = `{"themes": {"a": null}}`
   expect is_allowed("ann", state => state.drafts.put("d", draft_by("ann", change_json, 2)))
   expect not is_allowed("ann", state => state.drafts.put("d", draft_by("ann", change_json, 1)))
+}
+
+// Dee's draft "d" adds a theme, and she sends an approval of what this change makes.
+fn publish_with_approval_of(change_json: Str) -> State {
+  var state = State {}
+  state.drafts.put("d", draft_by("dee", `{"themes": {"base": {"colors": {"ink": "#000"}}}}`))
+  approved =
+    state.review(json.decode<Change>(change_json)).approval() else panic("it has no checks")
+  tx = saved_state.fake_tx("dee", Moment.epoch(), designer_role)
+  _ = state.publish(tx, Reviewed { draft: "d", revision: 1, based_on: 0 }, approved)
+  state
+}
+
+test "a draft is released only with the approval of its own design" {
+  state = publish_with_approval_of(`{"themes": {"base": {"colors": {"ink": "#000"}}}}`)
+  expect state.theme_names() == ["base"] and state.design().themes.keys() == ["base"]
+
+  other = each(`{}`, `{"themes": {"base": {"colors": {"ink": "#001"}}}}`)
+  sim.allow_panics(1)
+  expect tasks.isolated(() => publish_with_approval_of(other).latest()) fails tasks.StopReport {
+    ..,
+  }
 }
