@@ -191,6 +191,10 @@ spec fn Family.is_on_loop(self, place: Place) -> Bool {
   any steps: List<Place> { @is_color_loop(steps) and steps.has(place) }
 }
 
+pub spec fn Family.has_no_color_loop(self) -> Bool {
+  every place: Place { not @is_on_loop(place) }
+}
+
 spec fn Family.is_color_flaw(self, flaw: Flaw) -> Bool {
   match flaw {
     :color_loop(steps) => @is_color_loop(steps)
@@ -290,9 +294,7 @@ pub fn Family.resolve(self) -> Tables {
   claim if succeeds { @resolves_to(result) }
 
   // A family is refused if its colors loop, and only for a flaw that it really has.
-  claim if succeeds {
-    every place: Place { not @is_on_loop(place) }
-  }
+  claim if succeeds { @has_no_color_loop() }
 
   claim if fails Flaw(flaw) { @is_color_flaw(flaw) }
 

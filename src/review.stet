@@ -15,7 +15,9 @@ pub type Review {
   claim identical(@family.themes, @design.themes)
     and @family.resolve() returns tables
     and identical(tables, @tables)
-  claim @family.resolves_to(@tables)
+  claim failures(@design, @family, @tables) returns _
+    and failures(@design, @family, @tables) == @failed
+  claim @family.has_no_color_loop() and @family.resolves_to(@tables)
   claim every name, _ in @design.themes { @tables.has(name) }
   claim lists_every_failure(@design, @family, @tables, @failed)
   claim every trial in @failed { is_failure(@design, @family, @tables, trial) }
@@ -125,6 +127,28 @@ pub type Approved { pub readonly review: Review }
       }
     }
   }
+  claim is_approved(@review.design, @review.tables)
+
+// These are the design's own tables, and they have no failure. The store's rules can't name an
+// Approved, or is_met, since they may only call code that's known to return.
+pub spec fn is_approved(design: Design, tables: Tables) -> Bool {
+  any family: Family {
+    identical(family.themes, design.themes)
+      and family.has_no_color_loop()
+      and family.resolves_to(tables)
+      and failures(design, family, tables) returns _
+      and failures(design, family, tables).is_empty()
+  }
+}
+
+pub proof fn approved_tables_meet_their_checks(design: Design, tables: Tables) {
+  require is_approved(design, tables)
+  claim every theme, table in tables {
+    every _, wanted in design.checks {
+      if covers(wanted, design.themes, theme) { is_met(wanted, table, design.visions) }
+    }
+  }
+}
 
 pub fn Review.approval(take self) -> Approved? {
   claim (result is not none) == (old @failed).is_empty()

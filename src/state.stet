@@ -5,7 +5,8 @@ import server/saved_state { Tx }
 import server/store
 import ./color { ColorTable }
 import ./design { Change, Design }
-import ./review { Approved, Review }
+import ./family { Tables }
+import ./review { Approved, Review, is_approved }
 
 // A contributor's role is 0.
 pub const designer_role = 1
@@ -101,6 +102,9 @@ pub fn State.publish(edit self, tx: Tx, reviewed: Reviewed, approved: Approved) 
     }
   }
 
+  claim if succeeds and (old self).is_valid() { @is_valid() }
+  claim if succeeds { @is_next_release_of(old self) }
+
   draft = @reviewed_draft(reviewed)
 
   // The approval was made before this write, so no proof can tell what it was made from.
@@ -132,6 +136,7 @@ pub fn State.publish(edit self, tx: Tx, reviewed: Reviewed, approved: Approved) 
   }
 
   @drafts.remove(reviewed.draft)
+  prove if (old self).is_valid() { has_tables_of(release.design, number, @tables) }
   release
 }
 
@@ -177,11 +182,61 @@ pub State is saved_state.Stored {
     kept_revised = tx.keeps_rule("an edited draft has a new revision", revised)
     proved require kept_revised
 
+    // These are proved for every route, and never run, since they'd review every release again.
+    if not tx.skips_proof {
+      proved require if before.is_valid() { after.is_valid() }
+      proved require if before.is_valid() { after.releases_only_a_draft_of(before) }
+    }
+
     within_quota = drafts.all_new_values(
       before.drafts,
       draft => draft.author,
       id => { drafts.count_by(it => it.author, id) <= 100 },
     )
     tx.guard_rule("nobody has over 100 drafts", within_quota, message: "You have too many drafts.")
+  }
+}
+
+spec fn State.is_valid(self) -> Bool { are_approved(@releases, @tables) }
+
+type Releases = store.Table<Int, Release>
+type ReleasedTables = store.Table<(Int, Text), ColorTable>
+
+// Releases are numbered with no gaps. Each has an approved design, with all of its tables, and no
+// other table is saved.
+spec fn are_approved(releases: Releases, tables: ReleasedTables) -> Bool {
+  (every number: Int {
+    (releases.row(number) is not none) == (1 <= number <= releases.size())
+  })
+    and (every key: (Int, Text) {
+      if tables.row(key) is not none { 1 <= key.0 <= releases.size() }
+    })
+    and every number: Int {
+      if releases.row(number) is some(release) { has_tables_of(release.design, number, tables) }
+    }
+}
+
+spec fn has_tables_of(design: Design, number: Int, tables: ReleasedTables) -> Bool {
+  any approved: Tables {
+    is_approved(design, approved)
+      and every theme: Text { identical(tables.row((number, theme)), approved.get(theme)) }
+  }
+}
+
+pub proof fn new_state_is_valid() { claim State {}.is_valid() }
+
+// A write makes one release at most, by applying a draft to the one before and closing that draft.
+spec fn State.releases_only_a_draft_of(self, before: State) -> Bool {
+  @latest() == before.latest() or @is_next_release_of(before)
+}
+
+spec fn State.is_next_release_of(self, before: State) -> Bool {
+  @latest() == before.latest() + 1 and any id: Text {
+    before.drafts.row(id) is some(draft)
+      and @drafts.row(id) is none
+      and before.design() returns _
+      and before.design().changed_by(draft.change) returns _
+      and @releases.row(@latest()) is some(release)
+      and release.design == before.design().changed_by(draft.change)
   }
 }
