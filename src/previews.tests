@@ -1,4 +1,5 @@
 import server/scenarios { anonymous }
+import ./samples { merged }
 import ./scenes { contributor, draft, setting, with_family }
 
 with scenarios
@@ -68,6 +69,26 @@ test "a suggestion that's put in the draft lets it be released" {
     expect scenes.revise(ann, id, 1, report.json_at("{suggested}.change")).status() == 200
     expect scenes.release(dee, id, 1, revision: 2).status() == 201
     expect anonymous().get("/themes/sepia").text_at("link") == report.text_at("{suggested}.to")
+  })
+}
+
+test "each suggestion that's merged into a draft lets it be released, with all else that it changes" {
+  with_family(dee => {
+    change = `{"themes": {"base": {"colors": {"accent": "#2a6fd6", "ink": "#111"}}, "sepia": {"colors": {"bad": "#b71c1c"}}, "poster": null}}`
+    id = draft(dee, change)
+    report = dee.get("/drafts/{id}/report")
+    expect report.int_at("failures.0.suggestions.size") == 3
+
+    (index, color) = each((0, "link"), (1, "link"), (2, "page"))
+    suggested = "failures.0.suggestions.{index}"
+    mended = merged(change, report.json_at("{suggested}.change"))
+    expect scenes.revise(dee, id, 1, mended).status() == 200
+    expect scenes.release(dee, id, 1, revision: 2).status() == 201
+
+    sepia = anonymous().get("/themes/sepia")
+    expect sepia.text_at(color) == report.text_at("{suggested}.to")
+    expect sepia.text_at("ink") == "#111111" and sepia.text_at("bad") == "#b71c1c"
+    expect anonymous().get("/themes/poster").status() == 404
   })
 }
 

@@ -5,7 +5,7 @@ import server/http
 import ./explanation { Explanation }
 import ./review { Review, Trial }
 import ./state { Reviewed, State }
-import ./suggestion { Advice }
+import ./suggestion { Advice, is_sound }
 
 pub data Failure is Json {
   theme: Text,
@@ -39,6 +39,15 @@ pub fn Report.of(
   review: Review,
   focus: Focus = Focus {},
 ) -> Report {
+  claim result.passes == review.failed.is_empty() and result.failure_count == review.failed.size
+
+  // Each suggestion is listed under a real failure, and is for that one.
+  claim every failure in result.failures {
+    trial = Trial { theme: failure.theme, check: failure.check }
+    review.failed.has(trial)
+      and every it in failure.advice.value.suggestions { is_sound(review, trial, it) }
+  }
+
   described = review.failed.filter(trial => {
     trial.theme == (focus.theme else trial.theme) and trial.check == (focus.check else trial.check)
   })

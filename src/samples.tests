@@ -47,3 +47,17 @@ pub fn sound_but(theme: Str, color: Str, formula: Str) -> Design {
   design.themes[theme].colors[color] = Formula.read(formula) else panic("that isn't a formula")
   design
 }
+
+// A change with a suggestion's change merged into it, member by member.
+pub fn merged(change_json: Str, suggested_json: Str) -> Text {
+  merged_trees(json.decode<json.Tree>(change_json), json.decode<json.Tree>(suggested_json)).json()
+}
+
+fn merged_trees(take own: json.Tree, added: json.Tree) -> json.Tree {
+  if own is not :object(_) or added is not :object(_) { return added }
+  for name, value in json.decode<Map<Text, json.Tree>>(added.json()) {
+    _ = own.put(name, merged_trees(own.get(name) else :null, value))
+  }
+
+  own
+}

@@ -24,7 +24,7 @@ pub data Advice is Json { suggestions: List<Suggestion> = [], search_finished: B
 
 // `effort` is what's left for all of a report's searches, in colors resolved and pairs measured.
 pub fn advise(review: Review, trial: Trial, edit effort: Int) -> Advice {
-  claim every it in result.suggestions { mends(review, trial, it.change) }
+  claim every it in result.suggestions { is_sound(review, trial, it) }
 
   var advice = Advice {}
   wanted = review.design.checks[trial.check]
@@ -39,6 +39,34 @@ pub fn advise(review: Review, trial: Trial, edit effort: Int) -> Advice {
   }
 
   advice
+}
+
+// It mends the trial whether a person copies its `change`, its `to` or its `message`.
+pub spec fn is_sound(review: Review, trial: Trial, it: Suggestion) -> Bool {
+  mends(review, trial, it.change) and any place: Place { is_about(review, place, it) }
+}
+
+spec fn is_about(review: Review, place: Place, it: Suggestion) -> Bool {
+  review.tables.get(place.theme) is some(table)
+    and table.get(place.color) == it.from
+    and sets_only(it.change, place, it.to)
+    and says(it, place)
+}
+
+spec fn sets_only(change: Change, place: Place, color: Color) -> Bool {
+  change.visions.is_empty()
+    and change.checks.is_empty()
+    and change.themes.size == 1
+    and change.themes.get(place.theme) is some(some(theme))
+    and theme.parent is none
+    and theme.colors.size == 1
+    and theme.colors.get(place.color) is some(some(:plain(:literal(written))))
+    and written == color
+}
+
+spec fn says(it: Suggestion, place: Place) -> Bool {
+  what = "{place.color} in {place.theme} by {it.lightness.abs()} points, from {it.from} to {it.to}."
+  it.message == "Lighten {what}" or it.message == "Darken {what}"
 }
 
 // With this change, the trial passes, and so does every other that passed before.
@@ -63,7 +91,9 @@ fn places_to_adjust(family: Family, theme: Str, colors: [Text]) -> List<Place> {
 type Outcome = found(Suggestion) | no_shade_works | out_of_effort
 
 fn search(review: Review, trial: Trial, place: Place, edit effort: Int) -> Outcome {
-  claim if result is :found(it) { mends(review, trial, it.change) }
+  claim if result is :found(it) {
+    mends(review, trial, it.change) and is_about(review, place, it)
+  }
 
   if effort <= 0 { return :out_of_effort }
   effort -= color_count(review)  // for the copy
@@ -128,6 +158,9 @@ fn color_count(review: Review) -> Int { review.tables.map((_, table) => table.si
 fn vision_count(review: Review) -> Int { review.design.visions.size + 1 }
 
 fn suggestion(place: Place, from: Color, to: Color, take change: Change) -> Suggestion {
+  claim says(result, place)
+  claim result.from == from and result.to == to and identical(result.change, old change)
+
   shift = vision.oklab(to).0 - vision.oklab(from).0
   lightness = Score.from_float(100.0 * shift, :half_even) else panic("a lightness is finite")
   direction = if shift > 0.0 { "Lighten" } else { "Darken" }

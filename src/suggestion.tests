@@ -1,6 +1,10 @@
+import random
 import ./design { Design }
+import ./drawn
 import ./formula { Formula }
-import ./samples { design_of, hex, sound_but }
+import ./model { Model }
+import ./samples { design_of, hex, merged, sound_but }
+import ./scenes { setting }
 
 fn advice_for(design: Design, effort: Int = 1_000_000) -> Advice {
   review = Review.of(design)
@@ -84,5 +88,37 @@ test "the first shade that mends the family is the one suggested" (accent: Color
     :found(it) => expect it.to == expected and it.change == Change.setting(place, it.to)
     :no_shade_works => expect expected is none
     :out_of_effort => panic("that's enough for a small family")
+  }
+}
+
+// The change that a person would write, from a message's words alone.
+fn change_told_by(message: Str) -> Text {
+  [_, color, "in", theme, "by", _, "points,", "from", _, "to", to] =
+    message.words().list()[..] else panic("that isn't a suggestion")
+  setting(theme, color, to.trim_suffix("."))
+}
+
+test "in the model, a suggestion that's merged into its draft mends its check and breaks no other" (
+  seed: u64,
+) {
+  var rng = random.new(seed)
+  var design = design_of(drawn.first_change), model = Model {}.changed_by(drawn.first_change)
+  for _ in 0..6 {
+    draft = drawn.change(edit rng)
+    review = Review.of(design.changed_by(json.decode<Change>(draft))) catch _ { continue }
+    if rng.choice(review.failed) is some(trial) {
+      others = model.changed_by(draft).failures().filter(it => it != "{trial.theme} {trial.check}")
+      var effort = 1_000_000
+      for it in advise(review, trial, edit effort).suggestions {
+        mended = model.changed_by(merged(draft, json.encode(it.change)))
+        expect mended.failures().all(failure => others.has(failure))
+        expect model.changed_by(merged(draft, change_told_by(it.message))) == mended
+        expect it.message.ends_with(" from {it.from} to {it.to}.") and it.to.alpha == it.from.alpha
+        expect it.message.starts_with("Lighten")
+          == (vision.oklab(it.to).0 > vision.oklab(it.from).0)
+      }
+    }
+
+    (design, model) = (review.design, model.changed_by(draft))
   }
 }
