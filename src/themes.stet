@@ -3,7 +3,7 @@ import error
 import json { Json }
 import server/http { Anyone, Request, Response }
 import server/verbs { Verbs }
-import ./state { database, State }
+import ./state { database, Draft, State }
 
 pub fn add_routes(edit router: http.Router<Text>) {
   router.any_origin(group => {
@@ -16,10 +16,11 @@ pub fn add_routes(edit router: http.Router<Text>) {
 data ThemeNames is Json { release: Int, themes: List<Text> }
 
 fn list(_: Anyone, request: Request) -> ThemeNames {
-  database.read(request, state => ThemeNames {
-    release: state.latest(),
-    themes: state.theme_names(),
-  })
+  database.read(request, state => latest_names(state))
+}
+
+fn latest_names(state: State) -> ThemeNames {
+  ThemeNames { release: state.latest(), themes: state.theme_names() }
 }
 
 fn show_latest(_: Anyone, request: Request, theme: Str) -> Response {
@@ -31,6 +32,11 @@ fn show_pinned(_: Anyone, request: Request, number: Int, theme: Str) -> Response
 }
 
 fn table_json(state: State, release: Int, theme: Str) -> Text {
+  claim succeeds == (state.tables.row((release, theme)) is not none)
+  claim if succeeds {
+    state.tables.row((release, theme)) is some(table) and result == json.encode(table)
+  }
+
   json.encode(error.found(state.tables.get((release, theme))))
 }
 
@@ -39,4 +45,31 @@ fn table_response(request: Request, body: Str) -> Response {
   var response = http.json(200, body).header("cache-control", "no-cache")
   response.apply_conditions(request)
   response
+}
+
+// Saving, editing or discarding a draft changes nothing that an app is sent, even a refusal.
+// Nothing calls this, but it's proved. A new route for apps should be added to it.
+pub fn hides_drafts(
+  edit state: State,
+  release: Int,
+  theme: Str,
+  id: Str,
+  take draft: Draft?,
+) -> ProofOnly<Bool> fails nothing {
+  claim result
+
+  before = sent_to_apps(state, release, theme)
+  if draft is some(saved) { state.drafts.put(id, saved) } else { state.drafts.remove(id) }
+  after = sent_to_apps(state, release, theme)
+  proof_only(identical(before, after))
+}
+
+type Answer = table(Text) | refused(error.Error)
+
+fn sent_to_apps(state: State, release: Int, theme: Str) -> (ThemeNames, Answer, Answer) {
+  (latest_names(state), answer(state, state.latest(), theme), answer(state, release, theme))
+}
+
+fn answer(state: State, release: Int, theme: Str) -> Answer {
+  :table(table_json(state, release, theme) catch e { return :refused(e) })
 }
