@@ -14,7 +14,7 @@ pub const first_change = `
   }
   `
 
-const theme_names: List<Text> = ["base", "dark", "dim", "print", "extra"]
+pub const theme_names: List<Text> = ["base", "dark", "dim", "print", "extra"]
 const color_names: List<Text> = ["ink", "page", "link", "glass", "spare"]
 
 // The last name is drawn less often, since it starts out unknown.

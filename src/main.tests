@@ -3,6 +3,7 @@ import tasks
 import server/access_test { Customer }
 import server/request_search
 import server/scenarios { Reply, TestClient, anonymous }
+import ./histories
 import ./scenes { contributor, draft, log_in, setting, with_family, with_server }
 
 with scenarios
@@ -62,6 +63,11 @@ test "whatever fails, a release is whole or absent, and is kept once it's acknow
     expect release_once(dee, id).int_at("release") == 2
     expect dee.get("/releases").int_at("releases.size") == 2
   })
+}
+
+test "whatever is drafted and released, apps get what the model says" (seed: u64) {
+  set_time_limit(120s)
+  histories.expect_model_history(seed)
 }
 
 // Everyone works on the same family, so what's kept apart is the designer from the contributors.

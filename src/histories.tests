@@ -1,0 +1,128 @@
+// Runs drawn histories of drafts, releases and power failures on the server and on the model.
+import json
+import random { Rng }
+import server/scenarios { Reply, TestClient, anonymous, power_loss, start }
+import ./drawn
+import ./model { Model }
+import ./scenes { contributor, draft_body, log_in, with_server }
+
+// `seen` is the revision and the release that the designer last looked at.
+data OpenDraft { id: Text, change: Text, revision: Int = 1, seen: (Int, Int) }
+
+// `releases` starts with the empty family, so that a release's number is its index.
+type History { dee: TestClient, ann: TestClient, releases: List<Model>, drafts: List<OpenDraft> }
+
+fn History.latest(self) -> Int { @releases.size - 1 }
+
+fn History.made_by(self, change: Str) -> Model { @releases[@latest()].changed_by(change) }
+
+// Returns whether the model has a flaw, which the reply then has to name.
+fn expect_any_flaw(reply: Reply, model: Model) -> Bool {
+  if not model.has_loop() and not model.has_unknown_reference() { return false }
+
+  expect reply.status() == 422
+  if reply.text_at("error") == "circular_reference" {
+    expect model.is_loop(json.decode<List<Text>>(reply.json_at("loop")))
+  } else {
+    expect reply.text_at("error") == "unknown_reference" and model.has_unknown_reference()
+  }
+
+  true
+}
+
+fn History.propose(edit self, change: Str) {
+  author = if change.contains(`"checks"`) { @dee } else { @ann }
+  reply = author.post("/drafts", draft_body(change))
+  if expect_any_flaw(reply, @made_by(change)) { return }
+  @drafts.push(OpenDraft { id: reply.text_at("id"), change, seen: (1, @latest()) })
+}
+
+fn History.revise(edit self, at: Int, change: Str) {
+  reply = scenes.revise(@dee, @drafts[at].id, @drafts[at].revision, change)
+  if expect_any_flaw(reply, @made_by(change)) { return }
+  @drafts[at].revision += 1
+  @drafts[at].change = change
+  expect reply.int_at("revision") == @drafts[at].revision
+}
+
+fn History.look_at(edit self, at: Int) {
+  @drafts[at].seen = (@drafts[at].revision, @latest())
+  model = @made_by(@drafts[at].change)
+
+  // No failure is described, since a search for suggestions is slow.
+  report = @dee.get("/drafts/{@drafts[at].id}/report?theme=none")
+  if expect_any_flaw(report, model) { return }
+  expect (report.int_at("reviewed.revision"), report.int_at("reviewed.based_on"))
+    == @drafts[at].seen
+  expect report.int_at("failure_count") == model.failures().size
+  expect_tables(@dee, "/drafts/{@drafts[at].id}", model)
+}
+
+fn History.release(edit self, at: Int) {
+  draft = @drafts[at]
+  model = @made_by(draft.change)
+  reply = scenes.release(@dee, draft.id, based_on: draft.seen.1, revision: draft.seen.0)
+  if draft.seen != (draft.revision, @latest()) {
+    expect reply.status() == 409
+  } else if expect_any_flaw(reply, model) {
+    return
+  } else if not model.failures().is_empty() {
+    expect reply.status() == 422 and reply.int_at("report.failure_count") == model.failures().size
+  } else {
+    expect reply.status() == 201 and reply.int_at("release") == @latest() + 1
+    @releases.push(model)
+    @drafts.remove(at)
+  }
+}
+
+fn History.take_step(edit self, edit rng: Rng) {
+  if @drafts.is_empty() { return @propose(drawn.change(edit rng)) }
+
+  at = rng.below(@drafts.size)
+  match rng.below(10) {
+    0..=2 => @propose(drawn.change(edit rng))
+    3 => @revise(at, drawn.change(edit rng))
+    4 | 5 => @release(at)
+    6..=8 => {
+      @look_at(at)
+      @release(at)
+    }
+    else => {
+      power_loss()
+      start([])
+    }
+  }
+}
+
+fn expect_tables(reader: TestClient, prefix: Str, model: Model) {
+  tables = model.tables()
+  for theme in drawn.theme_names {
+    reply = reader.get("{prefix}/themes/{theme}")
+    if tables.get(theme) is some(table) {
+      expect json.decode<Map<Text, Text>>(reply.body) == table
+    } else {
+      expect reply.status() == 404
+    }
+  }
+}
+
+pub fn expect_model_history(seed: u64) {
+  with_server(() => {
+    dee = log_in("dee")
+    var history = History { dee, ann: contributor(dee, "ann"), releases: [Model {}], drafts: [] }
+    history.propose(drawn.first_change)
+    history.release(0)
+
+    var rng = random.new(seed)
+    for _ in 0..20 {
+      history.take_step(edit rng)
+      expect anonymous().get("/themes").int_at("release") == history.latest()
+      expect_tables(anonymous(), "", history.releases[history.latest()])
+    }
+
+    expect dee.get("/drafts").int_at("drafts.size") == history.drafts.size
+    for number, model in history.releases + [Model {}] {
+      expect_tables(anonymous(), "/releases/{number}", model)
+    }
+  })
+}
