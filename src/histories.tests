@@ -70,6 +70,11 @@ fn History.release(edit self, at: Int) {
     expect reply.status() == 422 and reply.int_at("report.failure_count") == model.failures().size
   } else {
     expect reply.status() == 201 and reply.int_at("release") == @latest() + 1
+
+    // The next draft is built on this. Its colors may be spelled another way.
+    saved = json.decode<Model>(@dee.get("/design").json_at("design"))
+    expect saved.visions == model.visions and saved.checks == model.checks
+    expect saved.tables() == model.tables()
     @releases.push(model)
     @drafts.remove(at)
   }
