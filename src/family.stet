@@ -105,7 +105,6 @@ fn lineage(themes: Themes, name: Str) -> List<Text> {
 
   var line: List<Text> = [name]
   while themes[line[line.size - 1]].parent is some(parent) {
-    invariant line.size > 0 and line[0] == name
     invariant follows_parents(themes, line) and has_no_repeat(line)
 
     if not themes.has(parent) { fail Flaw.unknown_parent(line[line.size - 1], parent) }
@@ -127,7 +126,6 @@ pub fn Family.descends(self, theme: Str, ancestor: Str) -> Bool {
     lineage_lists_forebears(@themes, line, generations)
   }
 
-  prove if line.find(ancestor) is some(at) { forebear(@themes, theme, at) == ancestor }
   line.has(ancestor)
 }
 
@@ -376,7 +374,12 @@ pub fn Resolver.color(edit self, family: Family, wanted: Place) -> Color? {
     if needed.first_where(other => not @known.has(other)) is some(next) {
       // A place that's started and isn't known is still on the path.
       if started.has(next) {
-        fail Flaw.color_loop(loop_from(next, path.map(step => step.0)))
+        steps = loop_from(next, path.map(step => step.0))
+
+        // The prover can find these by itself, but only after a long search.
+        prove is_one_round(steps)
+        prove family.is_chain(steps)
+        fail Flaw.color_loop(steps)
       }
 
       started.add(next)

@@ -8,10 +8,6 @@ proof fn lineage_rules_out_loop(themes: Themes, line: [Text], steps: [Text]) {
   decreases line.size
 
   if line.size > 1 { lineage_rules_out_loop(themes, line[1..], steps) }
-  if steps.find(line[0]) is some(at) {
-    prove at < steps.size - 1
-    prove parent_of(themes, steps[at]) == steps[at + 1]
-  }
 }
 
 proof fn lineage_lists_forebears(themes: Themes, line: [Text], generations: Int) {
@@ -40,11 +36,6 @@ proof fn loop_goes_on(family: Family, place: Place) {
   prove every steps: List<Place> {
     if family.is_color_loop(steps) and steps.has(place) {
       any next: Place { family.needs(place, next) and family.is_on_loop(next) }
-    }
-  } by {
-    if steps.find(place) is some(at) {
-      prove at < steps.size - 1
-      prove family.needs(place, steps[at + 1]) and family.is_on_loop(steps[at + 1])
     }
   }
 }
