@@ -1,5 +1,5 @@
 // A family of themes that inherit from one another, and how it's resolved into plain colors.
-part proofs/family
+part family_terms, proofs/family
 
 import json { Json }
 import ./color { Color, ColorTable }
@@ -37,41 +37,6 @@ pub type Family {
 }
   claim every theme: Text { @lineages.has(theme) == @themes.has(theme) }
   claim every theme, line in @lineages { is_lineage(@themes, line) and line[0] == theme }
-
-spec fn parent_of(themes: Themes, theme: Text) -> Text? { (try themes.get(theme)).parent }
-
-// Each is a theme, and is followed by its parent.
-spec fn follows_parents(themes: Themes, line: [Text]) -> Bool {
-  (every theme in line { themes.has(theme) })
-    and every i in 1..line.size { parent_of(themes, line[i - 1]) == line[i] }
-}
-
-spec fn is_lineage(themes: Themes, line: [Text]) -> Bool {
-  line.size > 0 and follows_parents(themes, line) and parent_of(themes, line[line.size - 1]) is none
-}
-
-spec fn is_parent_loop(themes: Themes, steps: [Text]) -> Bool {
-  is_one_round(steps) and follows_parents(themes, steps)
-}
-
-// The last step is the first again, and no other is repeated.
-spec fn is_one_round<T: Exact>(steps: [T]) -> Bool {
-  steps.size >= 2 and steps[0] == steps[steps.size - 1] and has_no_repeat(steps[..steps.size - 1])
-}
-
-spec fn has_no_repeat<T: Exact>(steps: [T]) -> Bool {
-  every i in 0..steps.size {
-    every earlier in 0..i { steps[earlier] != steps[i] }
-  }
-}
-
-spec fn is_parent_flaw(themes: Themes, flaw: Flaw) -> Bool {
-  match flaw {
-    :parent_loop(steps) => is_parent_loop(themes, steps)
-    :unknown_parent(theme, parent) => parent_of(themes, theme) == parent and not themes.has(parent)
-    else => false
-  }
-}
 
 pub fn Family.of(take themes: Themes) -> Family {
   claim if succeeds { identical(result.themes, old themes) }
@@ -129,18 +94,6 @@ pub fn Family.descends(self, theme: Str, ancestor: Str) -> Bool {
   line.has(ancestor)
 }
 
-pub spec fn inherits(themes: Themes, theme: Text, ancestor: Text) -> Bool {
-  themes.has(theme) and any generations: Size { forebear(themes, theme, generations) == ancestor }
-}
-
-spec fn forebear(themes: Themes, theme: Text, generations: Int) -> Text? {
-  if generations <= 0 {
-    theme
-  } else {
-    parent_of(themes, try forebear(themes, theme, generations - 1))
-  }
-}
-
 // The nearest theme that defines this color, starting from the place's own.
 fn Family.definer(self, place: Place) -> read Text? {
   (try @lineages.get(place.theme)).first_where(theme => @themes[theme].colors.has(place.color))
@@ -151,54 +104,6 @@ fn Family.formula(self, place: Place) -> Formula? {
 
   proof if @lineages.get(place.theme) is some(line) { nearest_is_first(@themes, line, place.color) }
   @themes[try @definer(place)].colors[place.color]
-}
-
-spec fn Family.definition(self, place: Place) -> Formula? {
-  nearest(@themes, try @lineages.get(place.theme), place.color)
-}
-
-// A theme has every color of its parent that it doesn't define itself.
-spec fn nearest(themes: Themes, line: [Text], color: Text) -> Formula? {
-  own = try themes.get(try line.first())
-  own.colors.get(color) else nearest(themes, line[1..], color)
-}
-
-// Whether the formula of one place, its own or inherited, refers to the other.
-spec fn Family.needs(self, place: Place, other: Place) -> Bool {
-  formula = @definition(place) else return false
-  match formula {
-    :plain(a) | :fade(a, _) => means(a, place.theme, other)
-    :mix(a, b, _) | :over(a, b) => means(a, place.theme, other) or means(b, place.theme, other)
-  }
-}
-
-spec fn means(operand: Operand, theme: Text, place: Place) -> Bool {
-  operand is :reference(it) and place.color == it.color and place.theme == (it.theme else theme)
-}
-
-spec fn Family.is_chain(self, steps: [Place]) -> Bool {
-  every i in 1..steps.size { @needs(steps[i - 1], steps[i]) }
-}
-
-spec fn Family.is_color_loop(self, steps: [Place]) -> Bool {
-  is_one_round(steps) and @is_chain(steps)
-}
-
-spec fn Family.is_on_loop(self, place: Place) -> Bool {
-  opaque
-  any steps: List<Place> { @is_color_loop(steps) and steps.has(place) }
-}
-
-pub spec fn Family.has_no_color_loop(self) -> Bool {
-  every place: Place { not @is_on_loop(place) }
-}
-
-spec fn Family.is_color_flaw(self, flaw: Flaw) -> Bool {
-  match flaw {
-    :color_loop(steps) => @is_color_loop(steps)
-    :unknown_color(wanted, by) => @needs(by, wanted) and @definition(wanted) is none
-    else => false
-  }
 }
 
 // Where this color's value is written out, past any inheritance and plain references. Returns none
@@ -249,51 +154,11 @@ fn Family.color_names(self, theme: Str) -> List<Text> {
   names.keys().sorted()
 }
 
-// Each theme has a table of just its own and inherited colors, and each of those is what its
-// formula makes of the others. With no loop, only one set of tables does that.
-pub spec fn Family.resolves_to(self, tables: Tables) -> Bool {
-  opaque
-  (every theme: Text { tables.has(theme) == @themes.has(theme) }) and every place: Place {
-    match color_at(tables, place) {
-      some(color) => @value(place, other => color_at(tables, other)) == color
-      none => @definition(place) is none
-    }
-  }
-}
-
-spec fn color_at(tables: Tables, place: Place) -> Color? {
-  (try tables.get(place.theme)).get(place.color)
-}
-
-spec fn Family.value(self, place: Place, color_of: fn(Place) -> Color?) -> Color? {
-  formula = try @definition(place)
-  match formula {
-    :plain(a) => meaning(a, place.theme, color_of)
-    :mix(a, b, amount) => {
-      (try meaning(a, place.theme, color_of)).mixed_with(
-        try meaning(b, place.theme, color_of),
-        amount,
-      )
-    }
-    :fade(a, amount) => (try meaning(a, place.theme, color_of)).faded_to(amount)
-    :over(a, b) =>
-      (try meaning(a, place.theme, color_of)).over(try meaning(b, place.theme, color_of))
-  }
-}
-
-spec fn meaning(operand: Operand, theme: Text, color_of: fn(Place) -> Color?) -> Color? {
-  match operand {
-    :literal(color) => color
-    :reference(it) => color_of(Place { theme: it.theme else theme, color: it.color })
-  }
-}
-
 pub fn Family.resolve(self) -> Tables {
   claim if succeeds { @resolves_to(result) }
 
   // A family is refused if its colors loop, and only for a flaw that it really has.
   claim if succeeds { @has_no_color_loop() }
-
   claim if fails Flaw(flaw) { @is_color_flaw(flaw) }
 
   var resolver = Resolver.new(), tables = Tables()
@@ -323,26 +188,6 @@ pub fn Family.resolve(self) -> Tables {
 pub type Resolver { known: Map<Place, Color> }
 
 pub fn Resolver.new() -> Resolver { Resolver { known: Map() } }
-
-spec fn Resolver.is_sound(self, family: Family) -> Bool {
-  every place, color in @known {
-    not family.is_on_loop(place) and family.is_value_in(@known, place, color)
-  }
-}
-
-spec fn Family.is_value_in(self, known: Map<Place, Color>, place: Place, color: Color) -> Bool {
-  opaque
-  @value(place, other => known.get(other)) == color
-}
-
-spec fn Resolver.has_filled(self, family: Family, tables: Tables) -> Bool {
-  every place: Place {
-    match color_at(tables, place) {
-      some(color) => @known.get(place) == color
-      none => not tables.has(place.theme) or family.definition(place) is none
-    }
-  }
-}
 
 pub fn Resolver.known_count(self) -> Int { @known.size }
 

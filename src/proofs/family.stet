@@ -40,6 +40,26 @@ proof fn loop_goes_on(family: Family, place: Place) {
   }
 }
 
+spec fn Resolver.is_sound(self, family: Family) -> Bool {
+  every place, color in @known {
+    not family.is_on_loop(place) and family.is_value_in(@known, place, color)
+  }
+}
+
+spec fn Family.is_value_in(self, known: Map<Place, Color>, place: Place, color: Color) -> Bool {
+  opaque
+  @value(place, other => known.get(other)) == color
+}
+
+spec fn Resolver.has_filled(self, family: Family, tables: Tables) -> Bool {
+  every place: Place {
+    match color_at(tables, place) {
+      some(color) => @known.get(place) == color
+      none => not tables.has(place.theme) or family.definition(place) is none
+    }
+  }
+}
+
 proof fn value_stays(
   family: Family,
   before: Map<Place, Color>,
