@@ -47,7 +47,7 @@ Among its numbers, that report says:
 >
 > Darken accent in base by 2.52 points, from #2464c8 to #1c5cc0.
 
-Each suggestion has a `change`, to merge into the draft's own.
+Each suggestion has a `change`, to merge into the draft's own, theme by theme and color by color.
 
 ## Themes and checks
 
@@ -101,24 +101,51 @@ should look again. A write can be retried under an `Idempotency-Key`.
 ## What's proved, and what isn't
 
 **Proved**
-- A design is approved only if every theme meets every check that applies to it, with typical vision
-  and each simulation. A check that can't be measured isn't met. A review lists every such failure,
-  and no others. A release saves the tables of an approved design.
+- A design is approved only if every theme meets every check that covers it, with typical vision and
+  each simulation. That includes which themes a check covers, and which layers it paints in which
+  order. A check that can't be measured isn't met. A review lists every such failure, and no others.
+- Whatever the route, every saved release has an approved design, all of that design's tables and no
+  others. Releases are numbered with no gaps, and never change.
+- A change sets or removes what it names, and leaves all else alone.
+- A theme's table has just its own and inherited colors, each with the value of its formula.
+- A family with a loop of parents or of colors is never accepted. A refusal's `loop` is a real one,
+  with every step, once round. A parent or a color that's called unknown really is.
 - A release is refused unless the draft's revision and the latest release are the ones that the
   designer named, and an edited draft always has a new revision.
 - Only the designer releases, or drafts a change to a check or a vision. A contributor changes only
-  their own drafts. A release never changes. These are also checked on every write.
+  their own drafts.
+- The table that's looked up for an app is the saved one. No draft makes a difference to it, to the
+  list of themes or to a refusal.
 - Anything that's painted on an opaque color is opaque, and only opaque colors are measured.
 
+**Where the proofs stop**
+- They take the numbers for a blend, a simulation, a contrast and a difference as they're given.
+- They start once a request has been read and its caller signed in, and end before a reply is sent.
+  They trust the libraries for the store, Maps and JSON.
+- They cover calls that return. None says that a request won't panic, or that a good one is accepted.
+- The proof about every saved release starts from an empty store. Releases that are already on the
+  disk aren't reviewed again, even if a later version of the program measures differently.
+
 **Checked on every call**
+- A draft is reviewed before the write that releases it. That write applies the draft to the latest
+  release again, and saves nothing unless it gets the approved design. It's proved that no route
+  makes a release in any other way.
 - A suggestion's `change` is applied in whole values, and the whole family is reviewed with it. It's
-  proved that none is given unless its check then passes, along with every check that passed before.
+  proved that none is in a report unless its check then passes, along with every check that passed
+  before, and that its `change`, `to` and `message` give the same single color and place.
+- Every write is held to the rules about who may do what, about revisions, and that a release never
+  changes. So is the limit of 100 drafts, which isn't proved.
 
 **Only tested**
-- What those proofs rest on: applying a change, resolving colors (against a plain model), which
-  themes a check covers, which layers it paints, and the numbers for blends, simulations, contrast
-  and difference. So is that the approved design is the one that the named draft makes.
-- That a loop is found and named in full, that the nearest suggestion is found, and a report's words.
+- Reading a request and its formulas, writing a color as text, and the numbers for blends,
+  simulations, contrast and difference. Drawn families are compared with a model that's written from
+  this page and shares no code with the program: their tables, loops, verdicts and measurements.
+- That each route passes on the right values and accepts what it should. Drawn histories of drafts,
+  releases and power failures are compared with that model, and an app's replies are compared with
+  and without a draft.
+- That merging a suggestion into its draft has the effect that was checked, that the nearest one is
+  found, its direction and points, and the rest of a report.
+- That a check for an unknown theme is refused, and so is a family that's over a limit.
 - That a release is whole and is kept, through races, crashes and disk faults.
 - A family at every limit in NOTES.md. A release of it takes under a second, and a report with
   suggestions takes a few.
