@@ -29,7 +29,7 @@ spec fn has_no_repeat<T: Exact>(steps: [T]) -> Bool {
   }
 }
 
-spec fn is_parent_flaw(themes: Themes, flaw: Flaw) -> Bool {
+pub spec fn is_parent_flaw(themes: Themes, flaw: Flaw) -> Bool {
   match flaw {
     :parent_loop(steps) => is_parent_loop(themes, steps)
     :unknown_parent(theme, parent) => parent_of(themes, theme) == parent and not themes.has(parent)
@@ -89,7 +89,7 @@ pub spec fn Family.has_no_color_loop(self) -> Bool {
   every place: Place { not @is_on_loop(place) }
 }
 
-spec fn Family.is_color_flaw(self, flaw: Flaw) -> Bool {
+pub spec fn Family.is_color_flaw(self, flaw: Flaw) -> Bool {
   match flaw {
     :color_loop(steps) => @is_color_loop(steps)
     :unknown_color(wanted, by) => @needs(by, wanted) and @definition(wanted) is none

@@ -1,7 +1,7 @@
 // Makes every check on every theme. Only this module can approve a design for release.
 import ./checks { Check, is_met }
 import ./design { Design }
-import ./family { Family, Flaw, Tables, Themes, inherits }
+import ./family { Family, Flaw, Tables, Themes, inherits, is_parent_flaw }
 
 // One check, as it's made on one theme.
 pub data Trial { theme: Text, check: Text }
@@ -45,6 +45,15 @@ spec fn lists_every_failure(
 }
 
 pub fn Review.of(take design: Design) -> Review {
+  claim if succeeds { identical(result.design, old design) }
+  claim if fails Flaw(flaw) and flaw is :parent_loop(_) | :unknown_parent(_, _) {
+    is_parent_flaw((old design).themes, flaw)
+  }
+
+  claim if fails Flaw(flaw) and flaw is :color_loop(_) | :unknown_color(_, _) {
+    Family.of((old design).themes).is_color_flaw(flaw)
+  }
+
   design.check_size()
   family = Family.of(design.themes)
   tables = family.resolve()
