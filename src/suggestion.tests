@@ -46,6 +46,18 @@ test "a background that follows the text is worked out again for each shade" {
   expect vision.contrast(to, to.mixed_with(hex("#fff"), 80)) >= 4.5
 }
 
+test "a layer that shows through another is adjusted too" {
+  design = design_of(`
+    {
+      "themes": {"t": {"colors": {"ink": "#000", "glass": "#0001", "page": "#888"}}},
+      "checks": {"body": {"kind": "contrast", "text": "ink", "on": ["glass", "page"], "min": 7}}
+    }
+    `)
+
+  expect advice_for(design).suggestions.map(it => it.message.cut_text(" by ").0)
+    == ["Lighten page in t"]
+}
+
 test "a shade that would break another theme isn't suggested" {
   design = design_of(`
     {
