@@ -82,7 +82,7 @@ fn matrix(edit rng: Rng) -> Text {
   })))
 }
 
-fn any_check(edit rng: Rng) -> Text {
+fn any_check(edit rng: Rng, chance_of_theme: F64 = 0.5) -> Text {
   (first, second) = (name(edit rng, color_names), name(edit rng, color_names))
   var layers = List.filled_by(rng.below(3), _ => name(edit rng, color_names))
   var written = json.object()
@@ -95,7 +95,7 @@ fn any_check(edit rng: Rng) -> Text {
     written = written.put("min", F64(rng.between(1, 2_000)) / 100.0)
   }
 
-  if rng.chance(0.5) { written = written.put("theme", name(edit rng, theme_names)) }
+  if rng.chance(chance_of_theme) { written = written.put("theme", name(edit rng, theme_names)) }
   written.put("on", layers).finish()
 }
 
@@ -106,4 +106,16 @@ pub fn change(edit rng: Rng) -> Text {
   visions = entries(edit rng, ["protan", "deutan", "tritan"], 1, it => matrix(edit it))
   checks = entries(edit rng, ["body", "links", "signals", "focus"], 2, it => any_check(edit it))
   "\{\"themes\": {themes}, \"visions\": {visions}, \"checks\": {checks}}"
+}
+
+// One theme, "base", and one check. No color refers to another, and many are translucent.
+pub fn plain_theme(edit rng: Rng) -> Text {
+  var colors = json.object()
+  for color in color_names {
+    faint = "#{rng.below(1 << 32).hex(8)}"
+    colors = colors.put(color, if rng.chance(0.3) { faint } else { literal(edit rng) })
+  }
+
+  themes = "\{\"base\": \{\"colors\": {colors.finish()}}}"
+  "\{\"themes\": {themes}, \"checks\": \{\"body\": {any_check(edit rng, 0.0)}}}"
 }

@@ -134,3 +134,23 @@ test "in the model, a suggestion that's merged into its draft mends its check an
     (design, model) = (review.design, model.changed_by(draft))
   }
 }
+
+test "each plain color that has a shade that mends the check in the model gets a suggestion" (
+  seed: u64,
+) {
+  var rng = random.new(seed)
+  for _ in 0..10 {
+    draft = drawn.plain_theme(edit rng)
+    model = Model {}.changed_by(draft)
+    if model.failures().is_empty() { continue }
+
+    table = model.tables()["base"]
+    menders = table.keys().filter(color => shades.of(hex(table[color])).any(shade => {
+      model.changed_by(setting("base", color, shade.text())).failures().is_empty()
+    }))
+
+    advice = advice_for(design_of(draft))
+    adjusted = advice.suggestions.map(it => copy it.message.words().list()[1])
+    expect advice.search_finished and adjusted.sorted() == menders.sorted()
+  }
+}
