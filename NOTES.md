@@ -42,6 +42,7 @@
 - A suggestion keeps a color's hue and opacity, and loses vividness only where a screen can't show
   it. It's for the theme that fails, where it replaces any formula, or for the place where the
   color's value is written. Each is checked alone, so ask for a new report after applying one.
+- A suggestion adjusts one of the two colors that the check compares, or a layer that shows through.
 - A suggestion may leave another failed check failing, even by more.
 - A report's searches share a fixed effort. If `search_finished` is false, narrowing the report to
   that failure gives it all of the effort.

@@ -143,8 +143,9 @@ should look again. A write can be retried under an `Idempotency-Key`.
 - That each route passes on the right values and accepts what it should. Drawn histories of drafts,
   releases and power failures are compared with that model, and an app's replies are compared with
   and without a draft.
-- That merging a suggestion into its draft has the effect that was checked, that the nearest one is
-  found, its direction and points, and the rest of a report.
+- That merging a suggestion into its draft has the effect that was checked, that one is found for
+  each plain color that could mend the check, that it's the nearest, its direction and points, and
+  the rest of a report.
 - That a check for an unknown theme is refused, and so is a family that's over a limit.
 - That a release is whole and is kept, through races, crashes and disk faults.
 - A family at every limit in NOTES.md. A release of it takes under a second, and a report with

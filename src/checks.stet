@@ -50,6 +50,19 @@ pub fn Check.subjects(self) -> [Name; 2] {
   }
 }
 
+// Its subjects, and then the layers that show through them. The table has to have them all.
+pub fn Check.visible_colors(self, table: ColorTable) -> List<Name> {
+  var visible: List<Name> = @subjects()[..]
+  if visible.all(name => table[name].is_opaque()) { return visible }
+
+  for name in @layers() {
+    visible.push_unique(name)
+    if table[name].is_opaque() { break }
+  }
+
+  visible
+}
+
 // What a check finds on the screen: two opaque colors, or the color that keeps it from measuring.
 pub type Sample = pair(Color, Color) | missing(Text) | translucent(Text)
 

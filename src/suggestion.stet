@@ -28,9 +28,10 @@ pub fn advise(review: Review, trial: Trial, edit effort: Int) -> Advice {
 
   var advice = Advice {}
   wanted = review.design.checks[trial.check]
-  if wanted.sample(review.tables[trial.theme]) is not :pair(_, _) { return advice }
+  table = review.tables[trial.theme]
+  if wanted.sample(table) is not :pair(_, _) { return advice }
 
-  for place in places_to_adjust(review.family, trial.theme, wanted.subjects()) {
+  for place in places_to_adjust(review.family, trial.theme, wanted.visible_colors(table)) {
     match search(review, trial, place, edit effort) {
       :found(suggestion) => advice.suggestions.push(suggestion)
       :no_shade_works => {}
