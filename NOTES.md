@@ -47,6 +47,7 @@
 - A report's searches share a fixed effort. If `search_finished` is false, narrowing the report to
   that failure gives it all of the effort.
 - Releasing a draft closes it. Releases are kept for good, and anyone can fetch their tables, even
-  from a page on another site.
+  from a page on another site. Each keeps its whole design and all of its tables, so the disk grows
+  by the size of the family with every release.
 - An invitation's code lasts a week. For a lost code or password, the designer removes the person
   and invites them again. A removed contributor's drafts stay, for the designer to release or discard.

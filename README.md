@@ -10,8 +10,12 @@ passes. Apps fetch the released themes as plain color tables.
     stet build
     DESIGNER_NAME=dee DESIGNER_PASSWORD='a long password' tmp/main
 
-It listens on `HOST` (127.0.0.1) and `PORT` (8080), and saves in `DATA` (data/). The designer's
-account is made at the first start. Then, in another shell:
+It listens on `HOST` (127.0.0.1) and `PORT` (8080), and saves in `DATA` (data/). Drafts and releases
+are read from there when they're needed, so they can come to more than its memory. That uses Stet's
+tables on disk, which are experimental, and hold up to 350 MB of the disk in reserve. A build that
+keeps them in memory can't open `DATA` afterward, so back it up before you move on from one.
+
+The designer's account is made at the first start. Then, in another shell:
 
 ```sh
 url=http://127.0.0.1:8080
@@ -148,5 +152,6 @@ should look again. A write can be retried under an `Idempotency-Key`.
   the rest of a report.
 - That a check for an unknown theme is refused, and so is a family that's over a limit.
 - That a release is whole and is kept, through races, crashes and disk faults.
+- That drafts and releases are still saved and read once they come to more than the server's memory.
 - A family at every limit in NOTES.md. A release of it takes under a second, and a report with
   suggestions takes a few.

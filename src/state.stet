@@ -14,7 +14,7 @@ pub const designer_role = 1
 pub type Title = Text where 1 <= it.size <= 500
 pub type Revision = Int where it >= 1
 
-// `author` is a member's id. The change is Frozen so that listing drafts doesn't copy it.
+// `author` is a member's id. The change is Frozen so that copying a draft doesn't copy it.
 pub data Draft { author: Text, title: Title, revision: Revision, change: Frozen<Change> }
 
 pub fn Draft.expect_revision(self, seen: Int) {
@@ -34,13 +34,14 @@ pub data Release { title: Title, author_name: Text?, released_at: Moment, design
 // What the designer looked at: one revision of a draft, on top of one release.
 pub data Reviewed is Json { draft: Text, revision: Revision, based_on: Size }
 
-// Only `publish` adds to the readonly tables.
+// Only `publish` adds to the readonly tables. They're all on disk, since releases are kept for good
+// and one row may take megabytes.
 pub type State {
-  pub drafts: store.Table<Text, Draft, store.InMemory, DraftIndexes> = store.Table(),
+  pub drafts: store.Table<Text, Draft, store.OnDisk, DraftIndexes> = store.Table(),
   // By their numbers, which count from 1.
-  pub readonly releases: store.Table<Int, Release> = store.Table(),
+  pub readonly releases: store.Table<Int, Release, store.OnDisk> = store.Table(),
   // By release number and theme.
-  pub readonly tables: store.Table<(Int, Text), ColorTable> = store.Table(),
+  pub readonly tables: store.Table<(Int, Text), ColorTable, store.OnDisk> = store.Table(),
 }
 
 pub State is store.Tables
@@ -48,15 +49,34 @@ pub State is store.Tables
 pub const database = saved_state.Database<State>.new()
 
 // The latest release's number, or 0 before the first.
-pub fn State.latest(self) -> Int { @releases.size() }
+pub fn State.latest(self) -> Int {
+  claim result == @last_number()
+
+  @releases.size()
+}
 
 pub fn State.theme_names(self) -> List<Text> {
+  claim every theme: Text {
+    result.has(theme) == (@tables.row((@last_number(), theme)) is not none)
+  }
+
+  claim every i in 1..result.size { result[i - 1] < result[i] }
+
   @tables.keys_in(:under(@latest())).map(key => key.1)
 }
 
 pub fn State.design(self) -> Design {
+  claim identical(some(result), @last_design())
+
   if @latest() == 0 { return Design {} }
   (@releases.get(@latest()) else panic("releases are numbered with no gaps")).design
+}
+
+// A claim can't read the disk, so it says these in place of `latest` and `design`.
+spec fn State.last_number(self) -> Int { @releases.count_in(:all) }
+
+spec fn State.last_design(self) -> Design? {
+  if @last_number() == 0 { Design {} } else { (try @releases.row(@last_number())).design }
 }
 
 // Reviews the latest release, as it would be with this change.
@@ -79,14 +99,15 @@ pub fn State.publish(edit self, tx: Tx, reviewed: Reviewed, approved: Approved) 
   claim if succeeds {
     (old @drafts).row(reviewed.draft) is some(draft)
       and draft.revision == reviewed.revision
-      and reviewed.based_on == old @latest()
-      and approved.review.design == (old self).design().changed_by(draft.change)
+      and reviewed.based_on == old @last_number()
+      and (old self).last_design() is some(design)
+      and approved.review.design == design.changed_by(draft.change)
   }
 
   claim if succeeds {
-    @latest() == reviewed.based_on + 1
-      and identical(@design(), approved.review.design)
-      and @releases.differs_only_at(old @releases, @latest())
+    @last_number() == reviewed.based_on + 1
+      and identical(@last_design(), some(approved.review.design))
+      and @releases.differs_only_at(old @releases, @last_number())
       and @drafts.row(reviewed.draft) is none
       and @drafts.differs_only_at(old @drafts, reviewed.draft)
   }
@@ -94,7 +115,7 @@ pub fn State.publish(edit self, tx: Tx, reviewed: Reviewed, approved: Approved) 
   // Its tables are saved, and no others.
   claim if succeeds {
     every key: (Int, Text) {
-      if key.0 == @latest() and approved.review.tables.get(key.1) is some(table) {
+      if key.0 == @last_number() and approved.review.tables.get(key.1) is some(table) {
         identical(@tables.row(key), some(table))
       } else {
         identical(@tables.row(key), (old @tables).row(key))
@@ -199,17 +220,17 @@ pub State is saved_state.Stored {
 
 spec fn State.is_valid(self) -> Bool { are_approved(@releases, @tables) }
 
-type Releases = store.Table<Int, Release>
-type ReleasedTables = store.Table<(Int, Text), ColorTable>
+type Releases = store.Table<Int, Release, store.OnDisk>
+type ReleasedTables = store.Table<(Int, Text), ColorTable, store.OnDisk>
 
 // Releases are numbered with no gaps. Each has an approved design, with all of its tables, and no
 // other table is saved.
 spec fn are_approved(releases: Releases, tables: ReleasedTables) -> Bool {
   (every number: Int {
-    (releases.row(number) is not none) == (1 <= number <= releases.size())
+    (releases.row(number) is not none) == (1 <= number <= releases.count_in(:all))
   })
     and (every key: (Int, Text) {
-      if tables.row(key) is not none { 1 <= key.0 <= releases.size() }
+      if tables.row(key) is not none { 1 <= key.0 <= releases.count_in(:all) }
     })
     and every number: Int {
       if releases.row(number) is some(release) { has_tables_of(release.design, number, tables) }
@@ -227,16 +248,16 @@ pub proof fn new_state_is_valid() { claim State {}.is_valid() }
 
 // A write makes one release at most, by applying a draft to the one before and closing that draft.
 spec fn State.releases_only_a_draft_of(self, before: State) -> Bool {
-  @latest() == before.latest() or @is_next_release_of(before)
+  @last_number() == before.last_number() or @is_next_release_of(before)
 }
 
 spec fn State.is_next_release_of(self, before: State) -> Bool {
-  @latest() == before.latest() + 1 and any id: Text {
+  @last_number() == before.last_number() + 1 and any id: Text {
     before.drafts.row(id) is some(draft)
       and @drafts.row(id) is none
-      and before.design() returns _
-      and before.design().changed_by(draft.change) returns _
-      and @releases.row(@latest()) is some(release)
-      and release.design == before.design().changed_by(draft.change)
+      and before.last_design() is some(design)
+      and design.changed_by(draft.change) returns _
+      and @releases.row(@last_number()) is some(release)
+      and release.design == design.changed_by(draft.change)
   }
 }

@@ -61,6 +61,9 @@ pub fn hides_drafts(
   before = sent_to_apps(state, release, theme)
   if draft is some(saved) { state.drafts.put(id, saved) } else { state.drafts.remove(id) }
   after = sent_to_apps(state, release, theme)
+
+  // Two reads of the disk aren't known to agree, but both lists have the same names, in order.
+  proof same_members_sorted(before.0.themes, after.0.themes, (a, b) => a < b)
   proof_only(identical(before, after))
 }
 
