@@ -10,6 +10,17 @@
 - **May the designer tighten a check that the released themes would fail?** Only together with the
   colors that meet it. Checks are drafted and released as colors are, so the latest release always
   passes the checks that are in force.
+- **May a contributor take a theme out from under a check?** Giving it another parent does that, if
+  the check is for one theme and its descendants. The report lists it in `lifted_checks`, and the
+  designer can still release it. The alternative is to refuse until each is acknowledged.
+- **May a contributor edit a draft to which the designer has added a check?** Only by dropping that
+  check, since sending it back is refused with 403. The alternative is to let it stay if unchanged.
+- **Should a release be able to take a color or a theme away from apps?** It can, if no check or
+  formula names it. The report lists a removed theme, but a removed color shows only as a changed
+  theme. The alternative is to list those too, or to refuse.
+- **Should a draft make a theme just by naming it?** It does, so a slip in a name, or an old draft
+  for a theme that has since been removed, makes one with no parent. It's held to the checks that
+  cover every theme. The alternative is for a draft to say that a theme is new.
 
 ## What must always hold
 1. Nothing is released while any theme fails a check that applies to it, with typical vision or any
@@ -34,10 +45,8 @@
 - A draft may be saved while it fails checks, but not while it has a loop or an unknown reference.
   If a later release gives it one, its report, its preview and its release are refused.
 - A draft always applies to the latest release. If two set the same color, the later release wins.
-- Naming a theme that doesn't exist makes it. Removing what isn't there does nothing, so a theme
-  can't remove a color that it inherits.
-- A report's `lifted_checks` lists the checks that a theme would no longer be held to, as when it's
-  given another parent. That doesn't stop a release.
+- Removing what isn't there does nothing, so a theme can't remove a color that it inherits.
+- A report's `lifted_checks` lists the checks that a theme would no longer be held to.
 - A report counts every failure, and describes the first 100.
 - A suggestion keeps a color's hue and opacity, and loses vividness only where a screen can't show
   it. It's for the theme that fails, where it replaces any formula, or for the place where the
