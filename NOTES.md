@@ -1,26 +1,7 @@
 # Notes
 
 ## Open questions about the spec
-- **How many families does a server hold?** The spec speaks of one designer and one family, so a
-  server holds one. Nobody signs up: the designer invites contributors, and apps need no account.
-- **How are "readable" and "different" measured?** The spec names no formula. Contrast is WCAG 2's
-  ratio, and difference is the distance in Oklab, times 100.
-- **What do the matrices multiply?** Linear RGB, as Machado's and Viénot's matrices expect. A matrix
-  that was made for gamma-encoded sRGB will give other numbers than its author meant.
-- **May the designer tighten a check that the released themes would fail?** Only together with the
-  colors that meet it. Checks are drafted and released as colors are, so the latest release always
-  passes the checks that are in force.
-- **May a contributor take a theme out from under a check?** Giving it another parent does that, if
-  the check is for one theme and its descendants. The report lists it in `lifted_checks`, and the
-  designer can still release it. The alternative is to refuse until each is acknowledged.
-- **May a contributor edit a draft to which the designer has added a check?** Only by dropping that
-  check, since sending it back is refused with 403. The alternative is to let it stay if unchanged.
-- **Should a release be able to take a color or a theme away from apps?** It can, if no check or
-  formula names it. The report lists a removed theme, but a removed color shows only as a changed
-  theme. The alternative is to list those too, or to refuse.
-- **Should a draft make a theme just by naming it?** It does, so a slip in a name, or an old draft
-  for a theme that has since been removed, makes one with no parent. It's held to the checks that
-  cover every theme. The alternative is for a draft to say that a theme is new.
+None.
 
 ## What must always hold
 1. Nothing is released while any theme fails a check that applies to it, with typical vision or any
@@ -30,8 +11,17 @@
 4. Only the designer releases, or changes a check or a simulation.
 5. What's released is what the designer reviewed: that revision of the draft, on top of that release.
 6. A release is whole, is never lost, and never changes. Apps never get a draft's colors.
+7. No edit by a contributor adds, alters or drops a check or a vision in a draft.
+8. A report names exactly the themes, and the colors of the themes that stay, that apps would gain or
+   lose by its release.
 
 ## Other rules
+- A server holds one family. Nobody signs up: the designer invites contributors, and apps need no
+  account.
+- Contrast is WCAG 2's ratio, and difference is the distance in Oklab, times 100. Matrices multiply
+  linear RGB, so one that was made for gamma-encoded sRGB gives other numbers than its author meant.
+- Checks are released together with colors, so one can only be tightened along with the colors that
+  meet it.
 - A name is a letter, then up to 63 ASCII letters, digits, dots, hyphens or underscores. Case
   matters. No vision may be named "typical".
 - A family has at most 50 themes, 1,000 color names, 500 checks and 12 visions, and a check at most
@@ -46,7 +36,18 @@
   If a later release gives it one, its report, its preview and its release are refused.
 - A draft always applies to the latest release. If two set the same color, the later release wins.
 - Removing what isn't there does nothing, so a theme can't remove a color that it inherits.
-- A report's `lifted_checks` lists the checks that a theme would no longer be held to.
+- A contributor's edit has to send the saved draft's checks and visions, nulls included. Values are
+  compared, whatever the order of keys or the spelling of numbers, and a field that's left out has
+  its default. The order of a list matters.
+- An edit is refused for the first of these: `not_yours`, `draft_changed`, `designer_only`, a flaw.
+- A contributor can discard their own draft, even with the designer's checks in it, but can't start
+  one with checks or visions.
+- A draft may remove a color or a theme, and makes a theme by naming it. So a slip in a name, or an
+  old draft for a theme that has since been removed, makes one with no parent.
+- A report's `added_themes`, `removed_themes`, `added_colors` and `removed_colors` are always there,
+  whole and in ASCII order, however it's narrowed. They don't stop a release.
+- A report's `lifted_checks` lists the checks that a theme would no longer be held to. A new parent
+  may lift one, even in a contributor's draft, and that doesn't stop a release.
 - A report counts every failure, and describes the first 100.
 - A suggestion keeps a color's hue and opacity, and loses vividness only where a screen can't show
   it. It's for the theme that fails, where it replaces any formula, or for the place where the
