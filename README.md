@@ -98,6 +98,10 @@ Here a and b take one of the first three forms. To nest formulas, give the inner
 | `POST /people` | Designer | Invites a contributor by `name`, and gives the `code` |
 | `GET /people`, `DELETE /people/:id` | Designer | Lists people, or removes one |
 
+Only the designer puts checks or visions in a draft. A contributor who then edits it sends them back
+with the same values, nulls included, and gets 403 `designer_only` for adding, altering or dropping
+any.
+
 A refusal has an `error` and a `message`. With 422, `circular_reference` has the whole `loop` too,
 and `checks_failed` has the `report`. With 409, `draft_changed` and `family_changed` mean that you
 should look again. A write can be retried under an `Idempotency-Key`.
@@ -116,8 +120,8 @@ should look again. A write can be retried under an `Idempotency-Key`.
   with every step, once round. A parent or a color that's called unknown really is.
 - A release is refused unless the draft's revision and the latest release are the ones that the
   designer named, and an edited draft always has a new revision.
-- Only the designer releases, or drafts a change to a check or a vision. A contributor changes only
-  their own drafts.
+- Only the designer releases. A contributor changes only their own drafts, starts none with a check
+  or a vision, and never adds, alters or drops one by an edit.
 - The table that's looked up for an app is the saved one. No draft makes a difference to it, to the
   list of themes or to a refusal.
 - Anything that's painted on an opaque color is opaque, and only opaque colors are measured.

@@ -14,8 +14,9 @@ pub fn draft_to_edit(state: State, tx: Tx, id: Str) -> Draft {
   draft
 }
 
-pub fn permit_change(tx: Tx, change: Change) {
-  if change.sets_standards() and tx.role < designer_role {
+// `saved` is the change that the draft has now, which for a new draft is an empty one.
+pub fn permit_change(tx: Tx, change: Change, saved: Change) {
+  if tx.role < designer_role and not change.has_standards_of(saved) {
     fail error.forbidden("Only the designer can change checks and visions.", code: "designer_only")
   }
 }

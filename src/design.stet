@@ -33,6 +33,11 @@ pub fn Change.setting(place: Place, color: Color) -> Change {
 // Whether it changes what the themes are held to.
 pub fn Change.sets_standards(self) -> Bool { not @visions.is_empty() or not @checks.is_empty() }
 
+// Whether the two set and remove the same checks and visions, in any order.
+pub fn Change.has_standards_of(self, other: Change) -> Bool {
+  @visions == other.visions and @checks == other.checks
+}
+
 pub fn Design.changed_by(take self, change: Change) -> Design {
   claim if not change.sets_standards() {
     result.checks == old @checks and result.visions == old @visions

@@ -69,7 +69,7 @@ data NewDraft is Json { title: Title, change: Change }
 fn create(caller: SignedIn<Text>, request: Request, sent: NewDraft) -> Response {
   found = flaw_in(request, sent.change)
   database.write(request, caller, (state, tx) => {
-    access.permit_change(tx, sent.change)
+    access.permit_change(tx, sent.change, saved: Change {})
     if found is some(flaw) { return refusal.respond(flaw) }
 
     id = tx.new_id()
@@ -92,8 +92,10 @@ fn revise(caller: SignedIn<Text>, request: Request, id: Str, sent: RevisedDraft)
   found = flaw_in(request, sent.change)
   database.write(request, caller, (state, tx) => {
     current = access.draft_to_edit(state, tx, id)
-    access.permit_change(tx, sent.change)
+
+    // This comes first, since an author who's behind may not have seen the designer's checks.
     current.expect_revision(sent.revision)
+    access.permit_change(tx, sent.change, saved: current.change)
     if found is some(flaw) { return refusal.respond(flaw) }
 
     draft = Draft {

@@ -1,6 +1,7 @@
 import tasks
-import server/scenarios { anonymous }
-import ./scenes { contributor, draft_body, log_in, setting, with_server }
+import server/scenarios { TestClient, anonymous, kill, start }
+import ./samples { line_json, merged }
+import ./scenes { contributor, draft_body, log_in, setting, with_release, with_server }
 
 with scenarios
 
@@ -94,5 +95,124 @@ test "nobody has over 100 drafts" {
     expect dee.post("/drafts", draft_body(`{}`)).status() == 409
     next = dee.get("/drafts?limit=70").text_at("next")
     expect dee.get("/drafts?from={next}").int_at("drafts.size") == 30
+  })
+}
+
+const links_json =
+  `{"checks": {"links": {"kind": "contrast", "text": "brand", "on": ["page"], "min": 4.5}}}`
+
+fn with_brand(color: Str, standards_json: Str) -> Text {
+  merged(setting("base", "brand", color), standards_json)
+}
+
+// Ann drafts a pale brand, and the designer adds these checks or visions to make revision 2. The
+// scene gets Ann and the draft's id.
+fn with_standards_added(standards_json: Str, scene: fn(TestClient, Str)) {
+  with_release(line_json, dee => {
+    ann = contributor(dee, "ann")
+    id = scenes.draft(ann, setting("base", "brand", "#999"))
+    expect scenes.revise(dee, id, 1, with_brand("#999", standards_json)).int_at("revision") == 2
+    scene(ann, id)
+  })
+}
+
+test "a contributor mends the colors to meet a check that the designer added" {
+  with_standards_added(links_json, (ann, id) => {
+    reply = scenes.revise(ann, id, 2, `
+      {
+        "themes": {"base": {"colors": {"brand": "#555"}}},
+        "checks": {"links": {"min": 4.50, "on": ["page"], "text": "brand", "kind": "contrast"}}
+      }
+      `)
+
+    expect reply.status() == 200 and reply.int_at("revision") == 3
+    expect ann.get("/drafts/{id}/report").json_at("passes") == "true"
+    expect ann.get("/drafts/{id}").json_at("change.checks.links.min") == "4.50"
+  })
+}
+
+test "a contributor can't drop, alter or add to the designer's checks, but can discard the draft" {
+  with_standards_added(links_json, (ann, id) => {
+    saved = ann.get("/drafts/{id}").body
+    for standards in [
+      `{}`,
+      `{"checks": {"links": null}}`,
+      links_json.replace("4.5", "2"),
+      links_json.replace("links", "other"),
+      merged(links_json, `{"checks": {"links": {"theme": "proof"}}}`),
+      merged(links_json, `{"checks": {"links": {"theme": "unknown"}}}`),
+      merged(links_json, `{"checks": {"body": null}}`),
+      merged(links_json, `{"visions": {"same": [[1, 0, 0], [0, 1, 0], [0, 0, 1]]}}`),
+    ] {
+      reply = scenes.revise(ann, id, 2, with_brand("#555", standards))
+      expect reply.status() == 403 and reply.text_at("error") == "designer_only"
+      expect ann.get("/drafts/{id}").body == saved
+    }
+
+    report = ann.get("/drafts/{id}/report")
+    expect report.int_at("reviewed.revision") == 2 and report.int_at("failure_count") == 3
+    expect ann.delete("/drafts/{id}").status() == 204
+  })
+}
+
+test "an author who hasn't seen the designer's check is told that the draft has changed" {
+  with_standards_added(links_json, (ann, id) => {
+    reply = scenes.revise(ann, id, 1, setting("base", "brand", "#555"))
+    expect reply.status() == 409 and reply.text_at("error") == "draft_changed"
+
+    bo = contributor(log_in("dee"), "bo")
+    expect scenes.revise(bo, id, each(1, 2), links_json).text_at("error") == "not_yours"
+  })
+}
+
+test "a contributor has to keep the designer's null" {
+  removal = each(`{"checks": {"body": null}}`, `{"visions": {"gray": null}}`)
+  with_standards_added(removal, (ann, id) => {
+    expect scenes.revise(ann, id, 2, setting("base", "brand", "#555")).status() == 403
+    expect scenes.revise(ann, id, 2, with_brand("#555", removal)).status() == 200
+  })
+}
+
+test "checks and visions are compared by their values, even after a restart" {
+  standards = `
+    {
+      "visions": {"a": [[0.30000000000000004, 0.7, 0], [0, 1, 0], [0, 1e-300, 1]], "b": null},
+      "checks": {"body": null, "c": {"kind": "difference", "colors": ["ink", "page"], "min": 15}}
+    }
+    `
+
+  respelled = `
+    {
+      "checks": {
+        "c": {"theme": null, "on": [], "min": 1.5e1, "colors": ["ink", "page"], "kind": "difference"},
+        "body": null
+      },
+      "visions": {"b": null, "a": [[0.30000000000000004, 70e-2, -0.0], [0, 1.0, 0], [0, 10E-301, 1]]}
+    }
+    `
+
+  with_standards_added(standards, (ann, id) => {
+    kill()
+    start([])
+    expect scenes.revise(ann, id, 2, ann.get("/drafts/{id}").json_at("change")).status() == 200
+    expect scenes.revise(ann, id, 3, respelled).status() == 200
+    expect scenes.revise(ann, id, 4, respelled.replace("0.30000000000000004", "0.3")).status()
+      == 403
+  })
+}
+
+test "an edit that races with the designer's never drops the designer's check" {
+  with_release(line_json, dee => {
+    ann = contributor(dee, "ann")
+    id = scenes.draft(ann, `{}`)
+
+    // Ann guesses the revision that the designer's edit will make.
+    statuses = simulate(only: [], () => tasks.map_index(2, i => match i {
+      0 => scenes.revise(dee, id, 1, links_json).status()
+      else => scenes.revise(ann, id, 2, `{}`).status()
+    }))
+
+    expect statuses == [200, 403] or statuses == [200, 409]
+    expect ann.get("/drafts/{id}").text_at("change.checks.links.text") == "brand"
   })
 }

@@ -48,6 +48,18 @@ pub fn sound_but(theme: Str, color: Str, formula: Str) -> Design {
   design
 }
 
+// Three themes in one line of inheritance, with one check and no visions.
+pub const line_json = `
+  {
+    "themes": {
+      "base": {"colors": {"page": "#fff", "ink": "#222", "brand": "#1a4fa0", "badge": "#c62828"}},
+      "print": {"parent": "base", "colors": {"rule": "#888"}},
+      "proof": {"parent": "print"}
+    },
+    "checks": {"body": {"kind": "contrast", "text": "ink", "on": ["page"], "min": 4.5}}
+  }
+  `
+
 // A change with a suggestion's change merged into it, member by member.
 pub fn merged(change_json: Str, suggested_json: Str) -> Text {
   merged_trees(json.decode<json.Tree>(change_json), json.decode<json.Tree>(suggested_json)).json()

@@ -48,10 +48,12 @@ pub fn release(designer: TestClient, id: Str, based_on: Int, revision: Int = 1) 
 }
 
 // Starts with the sound family as release 1, and passes the designer to the scene.
-pub fn with_family(scene: fn(TestClient)) {
+pub fn with_family(scene: fn(TestClient)) { with_release(samples.sound_json, scene) }
+
+pub fn with_release(change_json: Str, scene: fn(TestClient)) {
   with_server(() => {
     dee = log_in("dee")
-    expect release(dee, draft(dee, samples.sound_json), 0).status() == 201
+    expect release(dee, draft(dee, change_json), 0).status() == 201
     scene(dee)
   })
 }

@@ -187,10 +187,21 @@ pub State is saved_state.Stored {
     kept_own_drafts = tx.keeps_rule("a contributor changes only their own drafts", own_drafts)
     proved require kept_own_drafts
 
-    colors_only = is_designer
-      or drafts.all_changes(before.drafts, (_, _, new) => new?.change.sets_standards() != true)
-    kept_colors_only =
-      tx.keeps_rule("only the designer drafts a change to a check or a vision", colors_only)
+    colors_only = is_designer or drafts.all_changes(before.drafts, (_, old_draft, new_draft) => {
+      match (old_draft, new_draft) {
+        (none, some(started)) => not started.change.sets_standards()
+        (some(earlier), some(later)) => {
+          later.change.checks == earlier.change.checks
+            and later.change.visions == earlier.change.visions
+        }
+        (_, none) => true
+      }
+    })
+
+    kept_colors_only = tx.keeps_rule(
+      "only the designer adds, alters or drops a draft's checks or visions",
+      colors_only,
+    )
     proved require kept_colors_only
 
     revised = drafts.all_changes(before.drafts, (_, old_draft, new_draft) => {

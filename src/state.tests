@@ -20,11 +20,11 @@ fn add_release(edit state: State, number: Int, title: Title = "A release") {
   state.tables.put((number, "base"), ColorTable())
 }
 
-// Starts from one release and a draft of Ann's. Dee is the designer.
-fn is_allowed(user_id: Str, make_edit: fn(edit State)) -> Bool {
+// Starts from one release and a draft of Ann's, which has the saved change. Dee is the designer.
+fn is_allowed(user_id: Str, make_edit: fn(edit State), saved_json: Str = "\{}") -> Bool {
   var before = State {}
   add_release(edit before, 1)
-  before.drafts.put("d", draft_by("ann"))
+  before.drafts.put("d", draft_by("ann", saved_json))
   role = if user_id == "dee" { designer_role } else { 0 }
   var after = copy before, tx = saved_state.fake_tx(user_id, Moment.epoch(), role)
   make_edit(edit after)
@@ -54,6 +54,23 @@ test "only the designer drafts a change to a check or a vision" {
   change_json = each(`{"checks": {"a": null}}`, `{"visions": {"a": null}}`)
   expect is_allowed("dee", state => state.drafts.put("d", draft_by("ann", change_json, 2)))
   expect not is_allowed("ann", state => state.drafts.put("d", draft_by("ann", change_json, 2)))
+  expect not is_allowed("ann", state => state.drafts.put("e", draft_by("ann", change_json)))
+}
+
+test "a contributor keeps a draft's checks and visions as they are, or discards it" {
+  saved = `{"checks": {"a": null}, "visions": {"a": null}}`
+  expect is_allowed("ann", state => state.drafts.put("d", draft_by("ann", saved, 2)), saved)
+  expect is_allowed("ann", state => state.drafts.remove("d"), saved)
+
+  other = each(
+    `{"checks": {"a": null}}`,
+    `{"visions": {"a": null}}`,
+    `{"checks": {"a": null}, "visions": {"a": [[1, 0, 0], [0, 1, 0], [0, 0, 1]]}}`,
+    `{"checks": {"a": {"kind": "difference", "colors": ["a", "b"], "min": 1}}, "visions": {"a": null}}`,
+  )
+
+  expect is_allowed("dee", state => state.drafts.put("d", draft_by("ann", other, 2)), saved)
+  expect not is_allowed("ann", state => state.drafts.put("d", draft_by("ann", other, 2)), saved)
 }
 
 test "an edited draft has a new revision" {
