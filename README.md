@@ -53,6 +53,11 @@ Among its numbers, that report says:
 
 Each suggestion has a `change`, to merge into the draft's own, theme by theme and color by color.
 
+A report also names what apps would gain or lose, which shows up a slip such as "brnad".
+`added_themes` and `removed_themes` list the themes. For those that stay, `added_colors` and
+`removed_colors` give the names that each table gains or loses, inherited ones included, as in
+`{"base": ["badge"]}`. A theme with no such names is left out. None of this stops a release.
+
 ## Themes and checks
 
 A draft's `change` names only the themes, colors, visions and checks that it sets. A null removes

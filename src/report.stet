@@ -3,6 +3,7 @@ import format
 import json { Json }
 import server/http
 import ./explanation { Explanation }
+import ./family { Tables }
 import ./review { Review, Trial }
 import ./state { Reviewed, State }
 import ./suggestion { Advice, is_sound }
@@ -14,18 +15,24 @@ pub data Failure is Json {
   advice: format.Flat<Advice>,
 }
 
+// The names of some colors, by theme.
+pub type ColorNames = Map<Text, List<Text>>
+
 // `reviewed` is what the designer sends back to release the draft.
 pub data Report is Json {
   reviewed: Reviewed,
   passes: Bool,
   changed_themes: List<Text>,
+  added_themes: List<Text>,
   removed_themes: List<Text>,
+  added_colors: ColorNames,
+  removed_colors: ColorNames,
   lifted_checks: List<Trial>,
   failure_count: Int,
   failures: List<Failure>,
 }
 
-// Narrows the failures that are described, and not the verdict or the count.
+// Narrows the failures that are described, and nothing else.
 pub data Focus is http.Query { theme: Text? = none, check: Text? = none }
 
 const max_described = 100
@@ -52,14 +59,17 @@ pub fn Report.of(
     trial.theme == (focus.theme else trial.theme) and trial.check == (focus.check else trial.check)
   })
 
+  released = state.latest_tables()
   var effort = search_effort
   Report {
     reviewed,
     passes: review.failed.is_empty(),
-    changed_themes: review.tables.keys().filter(theme => {
-      state.tables.get((state.latest(), theme)) != review.tables[theme]
-    }),
-    removed_themes: state.theme_names().filter(theme => not review.tables.has(theme)),
+    changed_themes: review.tables.keys()
+      .filter(theme => released.get(theme) != review.tables[theme]),
+    added_themes: names_only_in(review.tables, released),
+    removed_themes: names_only_in(released, review.tables),
+    added_colors: colors_only_in(review.tables, released),
+    removed_colors: colors_only_in(released, review.tables),
     lifted_checks: review.lifted_since(state.design()),
     failure_count: review.failed.size,
     failures: described.first_items(max_described).map(trial => Failure {
@@ -69,4 +79,19 @@ pub fn Report.of(
       advice: format.Flat(suggestion.advise(review, trial, edit effort)),
     }),
   }
+}
+
+fn names_only_in<T>(these: Map<Text, T>, others: Map<Text, T>) -> List<Text> {
+  these.keys().filter(name => not others.has(name)).sorted()
+}
+
+// Covers the themes that both have, and leaves out any that has no such color.
+fn colors_only_in(these: Tables, others: Tables) -> ColorNames {
+  var found = ColorNames()
+  for theme in these.keys().sorted() {
+    names = names_only_in(these[theme], others.get(theme) else continue)
+    if not names.is_empty() { found[theme] = names }
+  }
+
+  found
 }

@@ -65,6 +65,12 @@ pub fn State.theme_names(self) -> List<Text> {
   @tables.keys_in(:under(@latest())).map(key => key.1)
 }
 
+pub fn State.latest_tables(self) -> Tables {
+  Map.of(@theme_names(), theme => {
+    (theme, @tables.get((@latest(), theme)) else panic("each theme that's listed has a table"))
+  })
+}
+
 pub fn State.design(self) -> Design {
   claim identical(some(result), @last_design())
 
