@@ -7,7 +7,7 @@ import ./model { Model }
 import ./scenes { contributor, draft_body, log_in, with_server }
 
 // `seen` is the revision and the release that the designer last looked at.
-data OpenDraft { id: Text, change: Text, revision: Int = 1, seen: (Int, Int) }
+data OpenDraft { id: Text, is_anns: Bool, change: Text, revision: Int = 1, seen: (Int, Int) }
 
 // `releases` starts with the empty family, so that a release's number is its index.
 type History { dee: TestClient, ann: TestClient, releases: List<Model>, drafts: List<OpenDraft> }
@@ -31,18 +31,47 @@ fn expect_any_flaw(reply: Reply, model: Model) -> Bool {
 }
 
 fn History.propose(edit self, change: Str) {
-  author = if change.contains(`"checks"`) { @dee } else { @ann }
+  is_anns = not change.contains(`"checks"`)
+  author = if is_anns { @ann } else { @dee }
   reply = author.post("/drafts", draft_body(change))
   if expect_any_flaw(reply, @made_by(change)) { return }
-  @drafts.push(OpenDraft { id: reply.text_at("id"), change, seen: (1, @latest()) })
+  @drafts.push(OpenDraft { id: reply.text_at("id"), is_anns, change, seen: (1, @latest()) })
 }
 
-fn History.revise(edit self, at: Int, change: Str) {
-  reply = scenes.revise(@dee, @drafts[at].id, @drafts[at].revision, change)
+fn History.revise(edit self, editor: TestClient, at: Int, change: Str) {
+  reply = scenes.revise(editor, @drafts[at].id, @drafts[at].revision, change)
   if expect_any_flaw(reply, @made_by(change)) { return }
   @drafts[at].revision += 1
   @drafts[at].change = change
   expect reply.int_at("revision") == @drafts[at].revision
+}
+
+// She usually sends other themes with the draft's own checks and visions.
+fn History.revise_as_ann(edit self, at: Int, edit rng: Rng) {
+  draft = @drafts[at]
+  var change = drawn.change(edit rng)
+  if rng.chance(0.6) {
+    var kept = json.decode<json.Tree>(draft.change)
+    _ = kept.put("themes", json.decode<json.Tree>(change).get("themes") else panic("it's drawn"))
+    change = kept.json()
+  }
+
+  if draft.is_anns and model.may_contributor_send(change, draft.change) {
+    return @revise(@ann, at, change)
+  }
+
+  reply = scenes.revise(@ann, draft.id, draft.revision, change)
+  expect reply.status() == 403
+  expect reply.text_at("error") == if draft.is_anns { "designer_only" } else { "not_yours" }
+}
+
+fn expect_names(report_json: Str, before: Model, after: Model) {
+  report = json.parse(report_json)
+  for (word, these, others) in [("added", after, before), ("removed", before, after)] {
+    expect report.at("{word}_themes").decode<List<Text>>() == these.themes_missing_from(others)
+    expect report.at("{word}_colors").decode<Map<Text, List<Text>>>()
+      == these.colors_missing_from(others)
+  }
 }
 
 fn History.look_at(edit self, at: Int) {
@@ -55,6 +84,7 @@ fn History.look_at(edit self, at: Int) {
   expect (report.int_at("reviewed.revision"), report.int_at("reviewed.based_on"))
     == @drafts[at].seen
   expect report.int_at("failure_count") == model.failures().size
+  expect_names(report.body, @releases[@latest()], model)
   expect_tables(@dee, "/drafts/{@drafts[at].id}", model)
 }
 
@@ -68,6 +98,7 @@ fn History.release(edit self, at: Int) {
     return
   } else if not model.failures().is_empty() {
     expect reply.status() == 422 and reply.int_at("report.failure_count") == model.failures().size
+    expect_names(reply.json_at("report"), @releases[@latest()], model)
   } else {
     expect reply.status() == 201 and reply.int_at("release") == @latest() + 1
 
@@ -84,9 +115,10 @@ fn History.take_step(edit self, edit rng: Rng) {
   if @drafts.is_empty() { return @propose(drawn.change(edit rng)) }
 
   at = rng.below(@drafts.size)
+  if rng.chance(0.3) { @revise_as_ann(at, edit rng) }
   match rng.below(10) {
     0..=2 => @propose(drawn.change(edit rng))
-    3 => @revise(at, drawn.change(edit rng))
+    3 => @revise(@dee, at, drawn.change(edit rng))
     4 | 5 => @release(at)
     6..=8 => {
       @look_at(at)

@@ -49,6 +49,12 @@ data Change is Json {
   checks: Map<Text, Check?> = Map(),
 }
 
+// A contributor's edit has to have the saved draft's checks and visions, nulls included.
+pub fn may_contributor_send(sent_json: Str, saved_json: Str) -> Bool {
+  Change { ..json.decode<Change>(sent_json), themes: Map() }
+    == Change { ..json.decode<Change>(saved_json), themes: Map() }
+}
+
 fn set<T: Copy + Owned>(edit entries: Map<Text, T>, name: Str, take wanted: T?) {
   if wanted is some(value) { entries[name] = value } else { _ = entries.swap_remove(name) }
 }
@@ -72,6 +78,24 @@ fn Model.formula(self, place: Str) -> Text? {
 
 fn Model.color_names(self, theme: Str) -> List<Text> {
   Set.of(@ancestry(theme).flat_map(it => @themes[it].colors.keys())).keys()
+}
+
+pub fn Model.themes_missing_from(self, other: Model) -> List<Text> {
+  Set.of(@themes.keys()).difference(Set.of(other.themes.keys())).keys().sorted()
+}
+
+// By theme, for those that both have.
+pub fn Model.colors_missing_from(self, other: Model) -> Map<Text, List<Text>> {
+  var missing = Map<Text, List<Text>>()
+  for theme, _ in @themes {
+    for color in @color_names(theme).sorted() {
+      if other.themes.has(theme) and other.formula("{theme}/{color}") is none {
+        missing.get_or_insert(theme, []).push(color)
+      }
+    }
+  }
+
+  missing
 }
 
 // The word before the bracket, if there's one, and then the arguments.
