@@ -3,6 +3,7 @@
 import exec
 import json
 import unix
+import web
 import ./support/service { draft, name, object, setting_ink, try_release }
 
 fn formula(color: Int) -> Text {
@@ -30,6 +31,22 @@ fn largest_family() -> Text {
   "\{\"themes\":{themes},\"checks\":{checks},\"visions\":{visions}}"
 }
 
+// The longest report: every theme loses all of its colors, and gains as many others.
+fn expect_every_name(api: web.Client) {
+  colors = object(2_000, color => if color < 1_000 { "null" } else { `"#000"` })
+  id = draft(api, "\{\"themes\":{object(1, _ => "\{\"colors\":{colors}}")}}").at("id").text()
+  report = api.get_json<json.Tree>("/drafts/{id}/report")
+  refusal = service.post(api, "/releases", report.at("reviewed").json(), 422)
+  if refusal.at("report").json() != report.json() { panic("the refusal has another report") }
+
+  for (field, first) in [("removed_colors", 0), ("added_colors", 1_000)] {
+    names = json.encode(List.filled_by(1_000, i => name(first + i)).sorted())
+    for theme in 0..50 {
+      if report.at(field).at(name(theme)).json() != names { panic("{field} isn't whole") }
+    }
+  }
+}
+
 fn main() {
   var server = service.start()
   api = service.designer()
@@ -37,6 +54,8 @@ fn main() {
 
   steps = draft(api, setting_ink(name(999)), 422).at("loop").items().count()
   if steps != 1_000 { panic("the loop has {steps} steps") }
+
+  expect_every_name(api)
 
   // One base color fails every check of every theme, and the first suggestion mends them all.
   report = try_release(api, setting_ink("#ccc"), 422)
