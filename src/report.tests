@@ -98,3 +98,16 @@ test "an old draft for a theme that has since been removed is reported as adding
     expect_names(dee.get("/drafts/{id}/report"), added_themes: `["proof"]`)
   })
 }
+
+test "a blended color gets a suggestion in the theme that fails, whose lightness has a sign" {
+  with_release(line_json, dee => {
+    id = draft(dee, setting("proof", "ink", "mix(#000, page, 50%)"))
+    report = dee.get("/drafts/{id}/report")
+    expect report.int_at("failure_count") == 1
+    expect report.json_at("failures.0.measurements.0.measured") == "3.94"
+    expect report.int_at("failures.0.suggestions.size") == 1
+    expect report.text_at("failures.0.suggestions.0.message")
+      == "Darken ink in proof by 3.40 points, from #808080 to #767676."
+    expect report.json_at("failures.0.suggestions.0.lightness") == "-3.40"
+  })
+}

@@ -34,6 +34,13 @@ test "the nearest whole color that passes is suggested" {
     == `{"themes":{"t":{"colors":{"ink":"#767676"}}},"visions":{},"checks":{}}`
 }
 
+test "a suggestion's lightness is positive when it lightens, and negative when it darkens" {
+  advice = advice_for(one_theme(`{"ink": "#888", "page": "#333"}`, "4.5"))
+  [ink, page] = advice.suggestions[..] else panic("each color has a suggestion")
+  expect ink.to.red > ink.from.red and ink.lightness > 0
+  expect page.to.red < page.from.red and page.lightness < 0
+}
+
 test "an inherited color is adjusted where it's written, or in the theme that fails" {
   advice = advice_for(sound_but("base", "accent", "#2a6fd6"))
   expect advice.suggestions.map(it => it.message.cut_text(" by ").0)
