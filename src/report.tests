@@ -111,3 +111,16 @@ test "a blended color gets a suggestion in the theme that fails, whose lightness
     expect report.json_at("failures.0.suggestions.0.lightness") == "-3.40"
   })
 }
+
+test "a check that's narrowed is lifted from the themes that it no longer covers" {
+  with_release(line_json, dee => {
+    id = draft(dee, `
+      {"checks": {
+        "body": {"kind": "contrast", "text": "ink", "on": ["page"], "min": 4.5, "theme": "print"}
+      }}
+      `)
+
+    expect dee.get("/drafts/{id}/report").json_at("lifted_checks")
+      == `[{"theme":"base","check":"body"}]`
+  })
+}
