@@ -127,6 +127,8 @@ should look again. A write can be retried under an `Idempotency-Key`.
   designer named, and an edited draft always has a new revision.
 - Only the designer releases. A contributor changes only their own drafts, starts none with a check
   or a vision, and never adds, alters or drops one by an edit.
+- A report names exactly the themes, and the colors of the themes that stay, that the reviewed
+  design's tables add to those of the latest release or take from them, however it's narrowed.
 - The table that's looked up for an app is the saved one. No draft makes a difference to it, to the
   list of themes or to a refusal.
 - Anything that's painted on an opaque color is opaque, and only opaque colors are measured.
@@ -156,9 +158,11 @@ should look again. A write can be retried under an `Idempotency-Key`.
 - That each route passes on the right values and accepts what it should. Drawn histories of drafts,
   releases and power failures are compared with that model, and an app's replies are compared with
   and without a draft.
+- That a contributor's edit is accepted with the saved checks and visions, however they're spelled,
+  and which refusal an edit gets first.
 - That merging a suggestion into its draft has the effect that was checked, that one is found for
   each plain color that could mend the check, that it's the nearest, its direction and points, and
-  the rest of a report.
+  the rest of a report, such as `lifted_checks` and the order of its names.
 - That a check for an unknown theme is refused, and so is a family that's over a limit.
 - That a release is whole and is kept, through races, crashes and disk faults.
 - That drafts and releases are still saved and read once they come to more than the server's memory.

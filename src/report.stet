@@ -2,6 +2,7 @@
 import format
 import json { Json }
 import server/http
+import ./color { ColorTable }
 import ./explanation { Explanation }
 import ./family { Tables }
 import ./review { Review, Trial }
@@ -55,6 +56,15 @@ pub fn Report.of(
       and every it in failure.advice.value.suggestions { is_sound(review, trial, it) }
   }
 
+  // The names are those by which the reviewed tables differ from the ones that apps get now.
+  claim every theme: Text {
+    (now, next) = (state.last_table(theme), review.tables.get(theme))
+    result.added_themes.has(theme) == (now is none and next is not none)
+      and result.removed_themes.has(theme) == (now is not none and next is none)
+      and lists_gains(result.added_colors.get(theme), now, next)
+      and lists_gains(result.removed_colors.get(theme), next, now)
+  }
+
   described = review.failed.filter(trial => {
     trial.theme == (focus.theme else trial.theme) and trial.check == (focus.check else trial.check)
   })
@@ -81,14 +91,43 @@ pub fn Report.of(
   }
 }
 
+// A theme is listed only if it has both tables and gains a name, and then with just those it gains.
+spec fn lists_gains(listed: List<Text>?, from: ColorTable?, to: ColorTable?) -> Bool {
+  match listed {
+    some(names) => {
+      not names.is_empty() and every name: Text { names.has(name) == is_gained(name, from, to) }
+    }
+    none => every name: Text { not is_gained(name, from, to) }
+  }
+}
+
+spec fn is_gained(name: Text, from: ColorTable?, to: ColorTable?) -> Bool {
+  from is some(before) and to is some(after) and after.has(name) and not before.has(name)
+}
+
 fn names_only_in<T>(these: Map<Text, T>, others: Map<Text, T>) -> List<Text> {
+  claim every name: Text {
+    result.has(name) == (these.has(name) and not others.has(name))
+  }
+
   these.keys().filter(name => not others.has(name)).sorted()
 }
 
 // Covers the themes that both have, and leaves out any that has no such color.
 fn colors_only_in(these: Tables, others: Tables) -> ColorNames {
+  claim every theme: Text {
+    lists_gains(result.get(theme), others.get(theme), these.get(theme))
+  }
+
   var found = ColorNames()
-  for theme in these.keys().sorted() {
+  themes = these.keys().sorted()
+  for done, theme in themes {
+    invariant every other: Text {
+      if found.has(other) or themes[..done].has(other) {
+        lists_gains(found.get(other), others.get(other), these.get(other))
+      }
+    }
+
     names = names_only_in(these[theme], others.get(theme) else continue)
     if not names.is_empty() { found[theme] = names }
   }

@@ -66,6 +66,8 @@ pub fn State.theme_names(self) -> List<Text> {
 }
 
 pub fn State.latest_tables(self) -> Tables {
+  claim every theme: Text { identical(result.get(theme), @last_table(theme)) }
+
   Map.of(@theme_names(), theme => {
     (theme, @tables.get((@latest(), theme)) else panic("each theme that's listed has a table"))
   })
@@ -78,8 +80,12 @@ pub fn State.design(self) -> Design {
   (@releases.get(@latest()) else panic("releases are numbered with no gaps")).design
 }
 
-// A claim can't read the disk, so it says these in place of `latest` and `design`.
+// A claim can't read the disk, so it says these in place of `latest`, `latest_tables` and `design`.
 spec fn State.last_number(self) -> Int { @releases.count_in(:all) }
+
+pub spec fn State.last_table(self, theme: Text) -> ColorTable? {
+  @tables.row((@last_number(), theme))
+}
 
 spec fn State.last_design(self) -> Design? {
   if @last_number() == 0 { Design {} } else { (try @releases.row(@last_number())).design }
