@@ -75,14 +75,11 @@ fn failures(design: Design, family: Family, tables: Tables) -> List<Trial> {
 
   var failed = List<Trial>()
   for theme, table in tables {
-    invariant every trial in failed { is_failure(design, family, tables, trial) }
-
     for name, wanted in design.checks {
       // The prover can find this by itself, but only after a long search.
       invariant every trial in failed { is_failure(design, family, tables, trial) }
 
       if applies(wanted, family, theme) and not wanted.passes(table, design.visions) {
-        prove is_failure(design, family, tables, Trial { theme, check: name })
         failed.push(Trial { theme, check: name })
       }
     }

@@ -68,6 +68,9 @@ pub fn State.theme_names(self) -> List<Text> {
 pub fn State.latest_tables(self) -> Tables {
   claim every theme: Text { identical(result.get(theme), @last_table(theme)) }
 
+  // Without this, a claim about `last_table` takes a long search.
+  claim 0 <= @last_number() <= Int.max_value()
+
   Map.of(@theme_names(), theme => {
     (theme, @tables.get((@latest(), theme)) else panic("each theme that's listed has a table"))
   })
