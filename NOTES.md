@@ -14,6 +14,10 @@ None.
 7. No edit by a contributor adds, alters or drops a check or a vision in a draft.
 8. A report names exactly the themes, and the colors of the themes that stay, that apps would gain or
    lose by its release.
+9. With a repair's colors, exactly as they're shown or saved, every theme passes every check that
+   covers it, with every vision.
+10. Saving a repair changes only the shades of the places that were allowed to move. Every other
+    color's definition, and every parent, check and vision, stays as the draft had it.
 
 ## Other rules
 - A server holds one family. Nobody signs up: the designer invites contributors, and apps need no
@@ -56,6 +60,14 @@ None.
 - A suggestion may leave another failed check failing, even by more.
 - A report's searches share a fixed effort. If `search_finished` is false, narrowing the report to
   that failure gives it all of the effort.
+- A repair moves only places where the theme itself has a plain `#` value: those in `adjust`, or else
+  those that the draft sets. An empty `adjust` lets nothing move, and a null one is as if left out.
+- `not_adjustable` is about the first bad name in ASCII order. An empty name, as after a last comma,
+  is a bad one.
+- A repair has the least total of rounded points. Its search has a fixed effort, which is counted and
+  not timed, so the same revision, release and set of places always get the same answer.
+- Saving a repair is refused for the first of these: `not_yours`, `draft_changed`, `family_changed`,
+  a flaw, `not_adjustable`, `no_repair`. An edit or a release during its search refuses it too.
 - Releasing a draft closes it. Releases are kept for good, and anyone can fetch their tables, even
   from a page on another site. Each keeps its whole design and all of its tables, so the disk grows
   by the size of the family with every release.
