@@ -60,6 +60,29 @@ pub const line_json = `
   }
   `
 
+// A link and a tint follow the brand color, and two signals pull against each other.
+pub const brand_json = `
+  {
+    "themes": {
+      "base": {"colors": {
+        "page": "#fff", "brand": "#1a4fa0", "link": "brand", "tint": "fade(brand, 15%)",
+        "good": "#0b6bcb", "bad": "#c62828"
+      }},
+      "sepia": {"parent": "base", "colors": {"page": "#f4ecd8"}}
+    },
+    "visions": {
+      "deuteranopia": [[0.367, 0.861, -0.228], [0.280, 0.673, 0.047], [-0.012, 0.043, 0.969]]
+    },
+    "checks": {
+      "links": {"kind": "contrast", "text": "link", "on": ["page"], "min": 4.5},
+      "selected": {"kind": "contrast", "text": "link", "on": ["tint", "page"], "min": 4.5},
+      "good": {"kind": "contrast", "text": "good", "on": ["page"], "min": 3},
+      "bad": {"kind": "contrast", "text": "bad", "on": ["page"], "min": 3},
+      "signals": {"kind": "difference", "colors": ["good", "bad"], "min": 15}
+    }
+  }
+  `
+
 // A change with a suggestion's change merged into it, member by member.
 pub fn merged(change_json: Str, suggested_json: Str) -> Text {
   merged_trees(json.decode<json.Tree>(change_json), json.decode<json.Tree>(suggested_json)).json()
