@@ -184,6 +184,17 @@ pub fn Family.resolve(self) -> Tables {
   tables
 }
 
+// The formulas of those of these places that exist, and of all that they refer to. Each comes after
+// those that it needs. The family has to be one that resolves.
+pub fn Family.formulas_for(self, wanted: [Place]) -> List<(Place, Formula)> {
+  var resolver = Resolver.new()
+  for place in wanted {
+    _ = resolver.color(self, place) catch _ { panic("the family resolves") }
+  }
+
+  resolver.known.map((place, _) => (place, @formula(place) else panic("it was resolved")))
+}
+
 // Works colors out as they're asked for, each one once. Use a new one if the Family changes.
 pub type Resolver { known: Map<Place, Color> }
 
@@ -248,7 +259,7 @@ pub fn Resolver.color(edit self, family: Family, wanted: Place) -> Color? {
   @known[wanted]
 }
 
-fn target(reference: Reference, from: Place) -> Place {
+pub fn target(reference: Reference, from: Place) -> Place {
   Place { theme: reference.theme else from.theme, color: reference.color }
 }
 

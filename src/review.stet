@@ -88,7 +88,7 @@ fn failures(design: Design, family: Family, tables: Tables) -> List<Trial> {
   failed
 }
 
-fn applies(wanted: Check, family: Family, theme: Str) -> Bool {
+pub fn applies(wanted: Check, family: Family, theme: Str) -> Bool {
   claim result == covers(wanted, family.themes, theme)
 
   family.descends(theme, wanted.theme() else return true)

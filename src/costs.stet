@@ -1,0 +1,6 @@
+// What each kind of work takes from a repair's effort. A unit is about 3 ns. Effort is counted and
+// not timed, so the same draft always gets the same repair.
+pub const blend = 1
+pub const glance = 2     // at a pair, to see whether it has to be measured
+pub const contrast = 50  // with one vision
+pub const difference = 120
