@@ -4,3 +4,8 @@ pub const blend = 1
 pub const glance = 2     // at a pair, to see whether it has to be measured
 pub const contrast = 50  // with one vision
 pub const difference = 120
+pub const list_shades = 50_000  // of one color
+
+// For each slot, pair or place that's kept in a list. This is what bounds a search's memory.
+pub const keep = 100
+pub const visit = 10  // to a pair or a place, while grouping them

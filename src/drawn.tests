@@ -119,3 +119,30 @@ pub fn plain_theme(edit rng: Rng) -> Text {
   themes = "\{\"base\": \{\"colors\": {colors.finish()}}}"
   "\{\"themes\": {themes}, \"checks\": \{\"body\": {any_check(edit rng, 0.0)}}}"
 }
+
+// A change to the first one, with blends of plain colors, and checks that can all be measured.
+pub fn tied_colors(edit rng: Rng) -> Text {
+  var colors = json.object(), checks = List<Text>()
+  for color in ["ink", "page", "spare"] {
+    colors = colors.put(color, "#{rng.below(1 << 24).hex(6)}")
+  }
+
+  colors = colors.put("link", "mix(ink, spare, {rng.below(101)}%)")
+  colors = colors.put("glass", "fade({operand(edit rng)}, {rng.below(60)}%)")
+  for number in 0..rng.between(1, 4) {
+    var names = ["ink", "link", "spare"]
+    rng.shuffle(edit names)
+    var written = json.object().put("theme", theme_names[rng.below(4)])
+    written = if rng.chance(0.5) {
+      written.put("kind", "contrast").put("text", names[0]).put("min", rng.between(2, 6))
+    } else {
+      written.put("kind", "difference").put("colors", names[..2]).put("min", rng.between(5, 40))
+    }
+
+    checks.push("\"c{number}\": {written.put("on", ["glass", "page"][rng.below(2)..]).finish()}")
+  }
+
+  themes = "\{\"base\": \{\"colors\": {colors.finish()}}}"
+  visions = "\{\"deutan\": {matrix(edit rng)}}"
+  "\{\"themes\": {themes}, \"visions\": {visions}, \"checks\": \{{checks.join(", ")}}}"
+}

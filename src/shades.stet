@@ -1,7 +1,7 @@
-// The lighter and darker versions of a color that a suggestion chooses from.
+// The lighter and darker versions of a color that a suggestion or a repair chooses from.
 import colors
 import ./color { Color }
-import ./vision
+import ./vision { Score }
 
 // From black to white. That's finer than the 256 grays, apart from the very darkest.
 const steps = 500
@@ -20,6 +20,12 @@ pub fn of(color: Color) -> List<Color> {
   _ = shades.swap_remove(color)
   distances = shades.map(shade => (shade, (vision.oklab(shade).0 - lightness).abs()))
   distances.sorted_by(it => it.1).map(it => it.0)
+}
+
+// How much lighter `to` is, in points, of 100 from black to white.
+pub fn points_between(from: Color, to: Color) -> Score {
+  shift = vision.oklab(to).0 - vision.oklab(from).0
+  Score.from_float(100.0 * shift, :half_even) else panic("a lightness is finite")
 }
 
 // A screen can't show a vivid color at every lightness. Cutting each channel off would change the

@@ -162,9 +162,8 @@ fn suggestion(place: Place, from: Color, to: Color, take change: Change) -> Sugg
   claim says(result, place)
   claim result.from == from and result.to == to and identical(result.change, old change)
 
-  shift = vision.oklab(to).0 - vision.oklab(from).0
-  lightness = Score.from_float(100.0 * shift, :half_even) else panic("a lightness is finite")
-  direction = if shift > 0.0 { "Lighten" } else { "Darken" }
+  lightness = shades.points_between(from, to)
+  direction = if vision.oklab(to).0 > vision.oklab(from).0 { "Lighten" } else { "Darken" }
   message =
     "{direction} {place.color} in {place.theme} by {lightness.abs()} points, from {from} to {to}."
   Suggestion { message, from, to, lightness, change }
