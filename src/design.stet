@@ -24,10 +24,15 @@ pub data ThemeChange { parent: Name?? = none, colors: Map<Name, Formula?> = Map(
 pub Change is Json
 
 pub fn Change.setting(place: Place, color: Color) -> Change {
-  var theme = ThemeChange {}, change = Change {}
-  theme.colors[place.color] = Formula.plain(:literal(color))
-  change.themes[place.theme] = theme
+  var change = Change {}
+  change.set_color(place, color)
   change
+}
+
+pub fn Change.set_color(edit self, place: Place, color: Color) {
+  edit theme = @themes.get_or_insert(place.theme, ThemeChange {})
+    else panic("a theme that's removed has no color to set")
+  theme.colors[place.color] = Formula.plain(:literal(color))
 }
 
 // Whether it changes what the themes are held to.

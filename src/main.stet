@@ -14,17 +14,19 @@ import ./accounts
 import ./drafts
 import ./previews
 import ./releases
+import ./repairs
 import ./state { database, designer_role }
 import ./themes
 
 fn add_routes(edit router: http.Router<Text>) {
   accounts.add_routes(edit router)
 
-  // A report on the largest family takes seconds. Other requests are served meanwhile.
+  // A report or a repair may take seconds. Other requests are served meanwhile.
   router.with(http.Options { cpu: 30s, memory: 512 << 20 }, group => {
     drafts.add_routes(edit group)
     previews.add_routes(edit group)
     releases.add_routes(edit group)
+    repairs.add_routes(edit group)
   })
 
   themes.add_routes(edit router)

@@ -1,6 +1,7 @@
-// Tells a caller why a design was refused.
+// Tells a caller why a design or a repair was refused.
 import json { Json }
 import server/http { Response }
+import ./adjustable { NotAdjustable }
 import ./family { Flaw }
 import ./report { Report }
 
@@ -14,6 +15,10 @@ pub fn checks_failed(take report: Report) -> Response {
   message =
     "Nothing was released, because of {report.failure_count.with_noun("failure", "failures")}."
   http.json(422, json.encode(Refusal { error: "checks_failed", message, report }))
+}
+
+pub fn not_adjustable(why: NotAdjustable) -> Response {
+  http.json(422, json.encode(Refusal { error: "not_adjustable", message: why.message }))
 }
 
 fn refusal(flaw: Flaw) -> Refusal {

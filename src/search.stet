@@ -119,20 +119,20 @@ fn Search.mend_groups(edit self, ids: [Id], goal: Goal) -> Moves? {
   moves
 }
 
-fn Search.mend_holding(edit self, id: Id, group: [Id], take goal: Goal) -> Moves? {
+fn Search.mend_holding(edit self, id: Id, group: [Id], goal: Goal) -> Moves? {
   others = group.filter(other => other != id)
   least = @total(others)
-  var best: Moves? = none, rank = @places[id].rank
+  var best: Moves? = none, rank = @places[id].rank, limit = goal.limit
   @set_held(id, true)
-  while @shade(id, rank) is some(shade) and least + shade.distance() < goal.limit {
+  while @shade(id, rank) is some(shade) and least + shade.distance() < limit {
     if @must_stop() { break }
     @move(id, rank)
     rank += 1
     if not @passes_alone(id) { continue }
 
-    rest = @mend(others, Goal { limit: goal.limit - shade.distance() }) else continue
-    goal.limit = rest.total + shade.distance()
-    best = Moves { total: goal.limit, shades: rest.shades + [(id, shade.color)] }
+    rest = @mend(others, Goal { limit: limit - shade.distance() }) else continue
+    limit = rest.total + shade.distance()
+    best = Moves { total: limit, shades: rest.shades + [(id, shade.color)] }
   }
 
   @set_held(id, false)

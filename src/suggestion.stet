@@ -158,7 +158,7 @@ fn color_count(review: Review) -> Int { review.tables.map((_, table) => table.si
 
 fn vision_count(review: Review) -> Int { review.design.visions.size + 1 }
 
-fn suggestion(place: Place, from: Color, to: Color, take change: Change) -> Suggestion {
+pub fn suggestion(place: Place, from: Color, to: Color, take change: Change) -> Suggestion {
   claim says(result, place)
   claim result.from == from and result.to == to and identical(result.change, old change)
 
