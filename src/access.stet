@@ -7,11 +7,14 @@ import ./state { Draft, State, designer_role }
 // Returns the draft, if it's the caller's or they're the designer.
 pub fn draft_to_edit(state: State, tx: Tx, id: Str) -> Draft {
   draft = error.found(state.drafts.get(id))
-  if draft.author != tx.user_id and tx.role < designer_role {
+  permit_edit(draft, tx.user_id, tx.role)
+  draft
+}
+
+pub fn permit_edit(draft: Draft, user_id: Str, role: Int) {
+  if draft.author != user_id and role < designer_role {
     fail error.forbidden("Only its author or the designer can change a draft.", code: "not_yours")
   }
-
-  draft
 }
 
 // `saved` is the change that the draft has now, which for a new draft is an empty one.

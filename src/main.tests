@@ -77,6 +77,8 @@ fn set_up_customer(name: Str) -> Customer {
   id = draft(author, setting("base", "ink", "#111"))
   _ = scenes.revise(author, id, 1, setting("base", "accent", "#2a6fd6"))
   _ = author.get("/drafts/{id}/themes/base")
+  failing = draft(author, setting("base", "accent", "#2a6fd6"))
+  _ = author.post("/drafts/{failing}/repair", `{"revision": 1, "based_on": 1}`)
   Customer {
     people: [author],
     staff: [dee],

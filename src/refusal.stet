@@ -21,6 +21,16 @@ pub fn not_adjustable(why: NotAdjustable) -> Response {
   http.json(422, json.encode(Refusal { error: "not_adjustable", message: why.message }))
 }
 
+pub fn no_repair(search_finished: Bool) -> Response {
+  message: Text = if search_finished {
+    "No repair exists: no shades of the places that may move pass every check."
+  } else {
+    "The search's effort ran out before it found a repair. Try naming fewer places in adjust."
+  }
+
+  http.json(422, json.encode(Refusal { error: "no_repair", message }))
+}
+
 fn refusal(flaw: Flaw) -> Refusal {
   // No step of a loop is left out, however long it is.
   claim match flaw {

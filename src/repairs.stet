@@ -3,14 +3,20 @@ import error
 import json { Json }
 import server/http { Request, Response, SignedIn }
 import server/verbs { Verbs }
+import ./access
 import ./adjustable { NotAdjustable }
 import ./family { Flaw }
 import ./refusal
 import ./repair { Adjustment, Repair }
-import ./state { database, Reviewed }
+import ./state { database, Draft, Reviewed, Revision, State }
 import ./vision { Score }
 
-pub fn add_routes(edit router: http.Router<Text>) { router.read("GET /drafts/:id/repair", show) }
+pub fn add_routes(edit router: http.Router<Text>) {
+  router.read("GET /drafts/:id/repair", show)
+  router.with(http.Options { max_body: 2 << 20 }, group => {
+    group.write("POST /drafts/:id/repair", save)
+  })
+}
 
 data Summary is Json {
   reviewed: Reviewed,
@@ -39,16 +45,62 @@ fn Named.places(self) -> List<Text>? {
   if names.is_empty() { List<Text>() } else { names.split(',').map(name => copy name) }
 }
 
+type Verdict = searched(Frozen<Repair>) | refused(Response) | denied(error.Error)
+
+fn search(state: State, draft: Draft, named: List<Text>?) -> Verdict {
+  repair = Repair.of(state.design(), draft.change, named) catch e {
+    return :refused(match e {
+      Flaw(flaw) => refusal.respond(flaw)
+      NotAdjustable(why) => refusal.not_adjustable(why)
+    })
+  }
+
+  :searched(Frozen.of(repair))
+}
+
 fn show(_: SignedIn<Text>, request: Request, id: Str, named: Named) -> Response {
   database.read(request, state => {
     draft = error.found(state.drafts.get(id))
-    repair = Repair.of(state.design(), draft.change, named.places()) catch e {
-      return match e {
-        Flaw(flaw) => refusal.respond(flaw)
-        NotAdjustable(why) => refusal.not_adjustable(why)
-      }
+    reviewed = Reviewed { draft: id, revision: draft.revision, based_on: state.latest() }
+    match search(state, draft, named.places()) {
+      :searched(repair) => respond(reviewed, repair)
+      :refused(response) => response
+      :denied(e) => fail e
+    }
+  })
+}
+
+data Wanted is Json { revision: Revision, based_on: Size, adjust: List<Text>? = none }
+
+// As with a release, the slow work comes before the write, and every refusal is made inside it.
+fn save(caller: SignedIn<Text>, request: Request, id: Str, wanted: Wanted) -> Response {
+  reviewed = Reviewed { draft: id, revision: wanted.revision, based_on: wanted.based_on }
+  verdict = database.read(request, state => {
+    draft = {
+      access.permit_edit(error.found(state.drafts.get(id)), caller.id, caller.role)
+      state.reviewed_draft(reviewed)
+    } catch e {
+      return Verdict.denied(e)
     }
 
-    respond(Reviewed { draft: id, revision: draft.revision, based_on: state.latest() }, repair)
+    search(state, draft, wanted.adjust)
+  })
+
+  database.write(request, caller, (state, tx) => {
+    // The draft may have been edited during the search, or another one released.
+    _ = access.draft_to_edit(state, tx, id)
+    current = state.reviewed_draft(reviewed)
+    repair = match verdict {
+      :searched(it) => it
+      :refused(response) => return response
+      :denied(e) => fail e
+    }
+
+    if not repair.found { return refusal.no_repair(repair.search_finished) }
+    if repair.adjustments.is_empty() { return respond(reviewed, repair) }
+
+    revision = current.revision + 1
+    state.drafts.put(id, Draft { ..current, revision, change: Frozen.of(repair.change) })
+    respond(Reviewed { ..reviewed, revision }, repair)
   })
 }

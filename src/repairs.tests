@@ -1,4 +1,6 @@
+import tasks
 import server/scenarios { Reply, TestClient, anonymous }
+import ./design { Change }
 import ./samples { brand_json }
 import ./scenes { contributor, draft, setting }
 
@@ -25,8 +27,25 @@ fn expect_none_exists(reply: Reply) {
 
 fn refusal_of(reply: Reply) -> Text { "{reply.status()} {reply.text_at("error")}" }
 
-test "one adjustment mends four failures, and seeing it saves nothing" {
-  with_brand((_, ann) => {
+fn post(
+  caller: TestClient,
+  id: Str,
+  revision: Revision = 1,
+  based_on: Size = 1,
+  adjust: List<Text>? = none,
+) -> Reply {
+  caller.post("/drafts/{id}/repair", json.encode(Wanted { revision, based_on, adjust }))
+}
+
+fn expect_draft(reader: TestClient, id: Str, revision: Int, change_json: Str) {
+  saved = reader.get("/drafts/{id}")
+  expect saved.int_at("revision") == revision
+  expect saved.text_at("title") == "A change" and saved.text_at("author") == "ann"
+  expect json.decode<Change>(saved.json_at("change")) == json.decode<Change>(change_json)
+}
+
+test "one adjustment mends four failures, and is seen, saved and released in three steps" {
+  with_brand((dee, ann) => {
     id = draft(ann, setting("base", "brand", "#2f81f7"))
     expect ann.get("/drafts/{id}/report").int_at("failure_count") == 4
     shown = ann.get("/drafts/{id}/repair")
@@ -36,7 +55,17 @@ test "one adjustment mends four failures, and seeing it saves nothing" {
         + `"to":"#0057c1","lightness":-13.72,`
         + `"message":"Darken brand in base by 13.72 points, from #2f81f7 to #0057c1."}],`
         + `"total":13.72,"search_finished":true}`
-    expect ann.get("/drafts/{id}").int_at("revision") == 1
+    expect_draft(ann, id, 1, setting("base", "brand", "#2f81f7"))
+
+    saved = post(ann, id)
+    expect saved.status() == 200
+      and saved.body == shown.body.replace(`"revision":1`, `"revision":2`)
+    expect_draft(ann, id, 2, setting("base", "brand", "#0057c1"))
+    expect anonymous().get("/themes/base").text_at("brand") == "#1a4fa0"
+
+    expect dee.post("/releases", saved.json_at("reviewed")).status() == 201
+    expect anonymous().get("/themes/sepia").text_at("link") == "#0057c1"
+    expect dee.get("/design").text_at("design.themes.base.colors.link") == "brand"
   })
 }
 
@@ -47,6 +76,12 @@ test "two colors that pull against each other have to move together" {
       == ["18.14", "base/bad #dc4a43 -2.58", "base/good #00712c -15.56"]
     expect_none_exists(ann.get("/drafts/{id}/repair?adjust=base/good"))
     expect_none_exists(ann.get("/drafts/{id}/repair?adjust="))
+
+    refused = post(ann, id, adjust: ["base/good"])
+    expect refusal_of(refused) == "422 no_repair"
+    expect refused.text_at("message").starts_with("No repair exists")
+    expect post(ann, id, adjust: some([])).body == refused.body
+    expect_draft(ann, id, 1, in_base(`{"good": "#2da44e", "bad": "#e5534b"}`))
   })
 }
 
@@ -68,11 +103,15 @@ test "colors that aren't tied together move as they would alone, and pages may b
 }
 
 test "places that are named move in place of those that the draft sets" {
-  with_brand((_, ann) => {
+  with_brand((dee, ann) => {
     id = draft(ann, setting("sepia", "page", "#d8ccb0"))
     expect moves(ann.get("/drafts/{id}/repair")) == ["3.78", "sepia/page #e5d8bc 3.78"]
     expect moves(ann.get("/drafts/{id}/repair?adjust=base/good,base/brand,base/bad"))
       == ["3.32", "base/bad #c52727 -0.26", "base/brand #104696 -3.06"]
+
+    expect post(dee, id, adjust: ["base/good", "base/brand", "base/bad"]).status() == 200
+    moved = in_base(`{"bad": "#c52727", "brand": "#104696"}`)
+    expect_draft(ann, id, 2, samples.merged(setting("sepia", "page", "#d8ccb0"), moved))
   })
 }
 
@@ -86,6 +125,7 @@ test "a formula is never replaced, but follows the color that it blends" {
       reply = ann.get("/drafts/{id}/repair?adjust=base/brand,{name}")
       expect refusal_of(reply) == "422 not_adjustable"
       expect reply.text_at("message").starts_with("\"{name}\" can't be adjusted, because ")
+      expect post(ann, id, adjust: ["base/brand", name]).body == reply.body
     }
   })
 }
@@ -102,6 +142,9 @@ test "a draft that passes has a repair with no adjustments" {
     id = draft(ann, setting("base", "brand", "#123c80"))
     expect moves(ann.get("/drafts/{id}/repair")) == ["0.00"]
     expect moves(ann.get("/drafts/{id}/repair?adjust=")) == ["0.00"]
+    saved = post(ann, id)
+    expect moves(saved) == ["0.00"] and saved.int_at("reviewed.revision") == 1
+    expect_draft(ann, id, 1, setting("base", "brand", "#123c80"))
   })
 }
 
@@ -120,7 +163,59 @@ test "a flaw is refused before a bad place" {
     shown = ann.get("/drafts/{id}/repair?adjust=brand")
     expect refusal_of(shown) == "422 circular_reference"
     expect shown.body == ann.get("/drafts/{id}/report").body
-    expect ann.get("/drafts/nope/repair").status() == 404
+    expect refusal_of(post(ann, id, adjust: ["brand"])) == "409 family_changed"
+    expect post(ann, id, based_on: 2, adjust: ["brand"]).body == shown.body
+  })
+}
+
+test "only the author or the designer saves a repair, of what they saw, and its checks stay" {
+  with_brand((dee, ann) => {
+    stricter =
+      `{"checks": {"links": {"kind": "contrast", "text": "link", "on": ["page"], "min": 7}}}`
+    id = draft(ann, setting("base", "brand", "#2f81f7"))
+    revised = samples.merged(stricter, setting("base", "brand", "#2f81f7"))
+    expect scenes.revise(dee, id, 1, revised).status() == 200
+
+    bob = contributor(dee, "bob")
+    expect bob.get("/drafts/{id}/repair").text_at("adjustments.0.to") == "#004aa7"
+    expect refusal_of(post(bob, id, 2)) == "403 not_yours"
+    expect refusal_of(post(bob, id, 1, 0, ["brand"])) == "403 not_yours"
+    expect refusal_of(post(ann, id, 1)) == "409 draft_changed"
+    expect refusal_of(post(ann, id, 1, 0, ["brand"])) == "409 draft_changed"
+    expect refusal_of(post(ann, id, 2, 0)) == "409 family_changed"
     expect anonymous().get("/drafts/{id}/repair").status() == 401
+    expect post(anonymous(), id, 2).status() == 401
+    expect ann.get("/drafts/nope/repair").status() == 404 and post(ann, "nope").status() == 404
+    expect_draft(ann, id, 2, revised)
+
+    expect post(ann, id, 2).status() == 200
+    expect_draft(ann, id, 3, samples.merged(stricter, setting("base", "brand", "#004aa7")))
+  })
+}
+
+test "of a repair and an edit that race, one is refused, and the other is saved whole" {
+  with_brand((dee, ann) => {
+    id = draft(ann, setting("base", "brand", "#2f81f7"))
+    edited = setting("sepia", "page", "#d8ccb0")
+    statuses = simulate(only: [], () => tasks.map_index(2, i => match i {
+      0 => scenes.revise(dee, id, 1, edited).status()
+      else => post(ann, id).status()
+    }))
+
+    expect statuses.sorted() == [200, 409]
+    repaired = setting("base", "brand", "#0057c1")
+    expect_draft(ann, id, 2, if statuses[0] == 200 { edited } else { repaired })
+  })
+}
+
+test "whatever fails, a repair that's retried under its key is saved once" {
+  with_brand((_, ann) => {
+    id = draft(ann, in_base(`{"good": "#2da44e", "bad": "#e5534b"}`))
+    keyed = ann.with_header("idempotency-key", "repair-{id}")
+    reply = simulate(() => post(keyed, id))
+    if reply.end is :status(200) { expect ann.get("/drafts/{id}").int_at("revision") == 2 }
+
+    expect post(keyed, id).int_at("reviewed.revision") == 2
+    expect_draft(ann, id, 2, in_base(`{"good": "#00712c", "bad": "#dc4a43"}`))
   })
 }
