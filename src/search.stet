@@ -20,11 +20,11 @@ pub fn least_moves(review: Review, places: [Place], effort: Int) -> Outcome {
   sketch = Sketch.of(review, places) else return Outcome { colors: none }
   var search = Search.of(sketch, colors, effort)
     else return Outcome { colors: none, is_finished: false }
-  found = search.mend(List.filled_by(places.size, id => u32(id)), Goal { limit: Int.max_value() })
-  is_finished = not search.is_cut_short
-  moves = found else return Outcome { colors: none, is_finished }
+
+  // Until all of the effort is gone, only the search for a smaller total is ever cut short.
+  moves = search.mend_all() else return Outcome { colors: none, is_finished: search.effort > 0 }
   for (id, shade) in moves.shades { colors[id] = shade }
-  Outcome { colors, is_finished }
+  Outcome { colors, is_finished: not search.is_cut_short }
 }
 
 // A position in the list of places.
@@ -39,18 +39,28 @@ fn Shade.distance(self) -> Int { Int(@lightness).abs() }
 data Movable { from: Color, reach: Reach, shade: Shade, rank: Int = 0, is_held: Bool = false }
 
 // The places that make a difference to one of the sketch's pairs, and how many aren't held.
-data Tie { places: List<Id> = [], free_count: Int = 0 }
+data Tie { places: List<Id> = [], free_count: Int = 0, is_waived: Bool = false }
 
 data Moves { total: Int = 0, shades: List<(Id, Color)> = [] }
 
-// A total has to be under `limit`.
-data Goal { limit: Int }
+fn Moves.add(edit self, more: Moves) {
+  @total += more.total
+  @shades.extend(more.shades)
+}
+
+// A total has to be under `limit`. With a fallback, there's already a way to mend these places.
+data Goal { limit: Int = Int.max_value(), has_fallback: Bool = false }
+
+fn Goal.to_beat(self, best: Moves?) -> Goal {
+  Goal { ..self, limit: best?.total else return self, has_fallback: true }
+}
 
 type Search {
   sketch: Sketch,
   places: List<Movable>,
   ties: List<Tie>,
   effort: Int,
+  reserve: Int,
   known_shades: Map<Color, List<Shade>> = Map(),
   is_cut_short: Bool = false,
 }
@@ -71,7 +81,60 @@ fn Search.of(take sketch: Sketch, colors: [Color], effort: Int) -> Search? {
     places.push(Movable { from, reach, shade: Shade { color: from } })
   }
 
-  Search { sketch, places, ties, effort: left }
+  Search { sketch, places, ties, effort: left, reserve: effort / 6 }
+}
+
+fn Search.mend_all(edit self) -> Moves? {
+  ids = List.filled_by(@places.size, id => u32(id))
+  if not @settle(ids, Goal {}) { return none }
+
+  var moves = Moves {}
+  for group in @groups(ids) {
+    quick = @mend_greedily(group)
+    moves.add(try (@mend_group(group, Goal {}.to_beat(quick)) else quick))
+  }
+
+  moves
+}
+
+// Mends one failure at a time, as a person would from suggestions. That may go too far, or miss a
+// repair, but it's quick even where too many places are tied together for a full search.
+fn Search.mend_greedily(edit self, group: [Id]) -> Moves? {
+  ranks = group.map(id => @places[id].rank)
+  failing = @failing_pairs(group)
+  for pair in failing { @ties[pair].is_waived = true }
+  for id in group { @set_held(id, true) }
+
+  var is_mended = true
+  for pair in failing {
+    @ties[pair].is_waived = false
+    is_mended = is_mended and (@sketch.passes(pair, edit @effort) or @mend_by_one_move(pair))
+  }
+
+  moves = @moves(group)
+  for at, id in group {
+    @set_held(id, false)
+    @move(id, ranks[at])
+  }
+
+  if is_mended { moves } else { none }
+}
+
+fn Search.mend_by_one_move(edit self, pair: u32) -> Bool {
+  var best: (Id, Int)? = none, shortest: Int? = none
+  for id in copy @ties[pair].places {
+    (rank, distance) = (@places[id].rank, @total([id]))
+    if @settle([id], if shortest is some(it) { Goal { limit: distance + it } } else { Goal {} }) {
+      best = (id, @places[id].rank)
+      shortest = @total([id]) - distance
+    }
+
+    @move(id, rank)
+  }
+
+  (id, rank) = best else return false
+  @move(id, rank)
+  true
 }
 
 // Finds the least moves for these places, which are all that's tied to them and isn't held. Each is
@@ -87,16 +150,16 @@ fn Search.mend(edit self, ids: [Id], goal: Goal) -> Moves? {
 fn Search.settle(edit self, ids: [Id], goal: Goal) -> Bool {
   var total = @total(ids)
   for id in ids {
+    if @must_stop(goal) { return false }
     total -= @places[id].shade.distance()
     while not @passes_alone(id) {
       rank = @places[id].rank + 1
       shade = @shade(id, rank) else return false
-      if total + shade.distance() >= goal.limit or @must_stop() { return false }
+      if total + shade.distance() >= goal.limit or @must_stop(goal) { return false }
       @move(id, rank)
     }
 
     total += @places[id].shade.distance()
-    if @must_stop() { return false }
   }
 
   true
@@ -106,36 +169,34 @@ fn Search.mend_groups(edit self, ids: [Id], goal: Goal) -> Moves? {
   var moves = Moves {}, slack = goal.limit - @total(ids)
   for group in @groups(ids) {
     least = @total(group)
-    found = match @place_to_hold(group) {
-      some(id) => try @mend_holding(id, group, Goal { ..goal, limit: least + slack })
-      none => Moves { total: least, shades: group.map(id => (id, @places[id].shade.color)) }
-    }
-
+    found = try @mend_group(group, Goal { ..goal, limit: least + slack })
     slack -= found.total - least
-    moves.total += found.total
-    moves.shades.extend(found.shades)
+    moves.add(found)
   }
 
   moves
 }
 
-fn Search.mend_holding(edit self, id: Id, group: [Id], goal: Goal) -> Moves? {
+fn Search.mend_group(edit self, group: [Id], wanted: Goal) -> Moves? {
+  id = @place_to_hold(group) else return @moves(group)
   others = group.filter(other => other != id)
-  least = @total(others)
-  var best: Moves? = none, rank = @places[id].rank, limit = goal.limit
+  (least, first) = (@total(others), @places[id].rank)
+  var best: Moves? = none, rank = first, goal = wanted
   @set_held(id, true)
-  while @shade(id, rank) is some(shade) and least + shade.distance() < limit {
-    if @must_stop() { break }
+  while @shade(id, rank) is some(shade) and least + shade.distance() < goal.limit {
+    if @must_stop(goal) { break }
     @move(id, rank)
     rank += 1
     if not @passes_alone(id) { continue }
 
-    rest = @mend(others, Goal { limit: limit - shade.distance() }) else continue
-    limit = rest.total + shade.distance()
-    best = Moves { total: limit, shades: rest.shades + [(id, shade.color)] }
+    var found = @mend(others, Goal { ..goal, limit: goal.limit - shade.distance() }) else continue
+    found.add(@moves([id]))
+    best = found
+    goal = goal.to_beat(best)
   }
 
   @set_held(id, false)
+  @move(id, first)
   best
 }
 
@@ -171,15 +232,17 @@ fn Search.groups(edit self, ids: [Id]) -> List<List<Id>> {
 // that have a part in a failure, since holding it is likeliest to split them up.
 fn Search.place_to_hold(edit self, group: [Id]) -> Id? {
   var troubled = Set<Id>(), counts = Map<Id, Int>()
-  for pair in @shared_pairs(group) {
-    if not @sketch.passes(pair, edit @effort) { troubled.extend(@free_places(pair)) }
-  }
-
+  for pair in @failing_pairs(group) { troubled.extend(@free_places(pair)) }
   for pair in @shared_pairs(troubled.keys()) {
     for id in @free_places(pair) { counts.increment(id) }
   }
 
   counts.entry_list().max_by(it => it.value)?.key
+}
+
+// The group has to be settled, so that each place passes the pairs that it doesn't share.
+fn Search.failing_pairs(edit self, group: [Id]) -> List<u32> {
+  @shared_pairs(group).keys().filter(pair => not @sketch.passes(pair, edit @effort))
 }
 
 // The pairs that tie any of these places to another that isn't held.
@@ -204,7 +267,7 @@ fn Search.passes_alone(edit self, id: Id) -> Bool {
   for at in 0..place.reach.pairs.size {
     pair = place.reach.pairs[at]
     @effort -= costs.glance
-    if @ties[pair].free_count > Int(not place.is_held) { continue }
+    if @ties[pair].is_waived or @ties[pair].free_count > Int(not place.is_held) { continue }
     if not @sketch.passes(pair, edit @effort) {
       // It's likely to stop the next shades too, so it goes to the front.
       for later in reverse 1..=at { place.reach.pairs.swap(later - 1, later) }
@@ -223,6 +286,10 @@ fn Search.set_held(edit self, id: Id, is_held: Bool) {
 }
 
 fn Search.total(self, ids: [Id]) -> Int { ids.sum(id => @places[id].shade.distance()) }
+
+fn Search.moves(self, ids: [Id]) -> Moves {
+  Moves { total: @total(ids), shades: ids.map(id => (id, @places[id].shade.color)) }
+}
 
 fn Search.move(edit self, id: Id, rank: Int) {
   if @places[id].rank == rank { return }
@@ -246,8 +313,9 @@ fn shades_of(from: Color) -> List<Shade> {
     .map(to => Shade { color: to, lightness: i32(shades.points_between(from, to).units) })
 }
 
-// Only ask this when there's more to try.
-fn Search.must_stop(edit self) -> Bool {
-  if @effort <= 0 { @is_cut_short = true }
-  @effort <= 0
+// The reserve is only for places that can't be mended yet, since a partial repair is no use.
+fn Search.must_stop(edit self, goal: Goal) -> Bool {
+  is_spent = @effort <= if goal.has_fallback { @reserve } else { 0 }
+  if is_spent { @is_cut_short = true }
+  is_spent
 }

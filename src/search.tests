@@ -84,7 +84,7 @@ test "the total is the least of any combination of shades that passes a review" 
 
   var search = Search.of(sketch, colors, plenty) else panic("that's enough")
   search.known_shades = few
-  found = search.mend(List.filled_by(places.size, id => u32(id)), Goal { limit: Int.max_value() })
+  found = search.mend_all()
   expect found?.total == expected and not search.is_cut_short
   moved = found.map(it => it.shades.sorted_by(move => move.0).map(move => move.1))
   expect total_of(review, places, Outcome { colors: moved }) == expected
@@ -119,4 +119,29 @@ test "places that no check ties together only add to one another's effort" {
   (review, places) = many_signals(20)
   outcome = least_moves(review, places, 20 * effort)
   expect outcome.is_finished and total_of(review, places, outcome) == 20 * 1_814
+}
+
+test "a group that can't be finished leaves enough effort to mend the others" {
+  (review, places) = many_signals(20)
+  outcome = least_moves(review, places, 8_000_000)
+  expect not outcome.is_finished and total_of(review, places, outcome) is not none
+}
+
+test "one move that mends a check is found, however many other places have a part in it" {
+  layers = List.filled_by(15, number => "glass{number}")
+  var colors = json.object().put("page", "#fff").put("text", "#999")
+  for layer in layers { colors = colors.put(layer, "#eeeeee08") }
+  body = json.object().put("kind", "contrast").put("text", "text").put("on", layers + ["page"])
+  review = Review.of(
+    design_of(
+      `{"themes": {"base": {"colors": `
+        + colors.finish()
+        + `}}, "checks": {"body": `
+        + body.put("min", 12).finish()
+        + "}}"
+    )
+  )
+
+  places = in_base((["text", "page"] + layers).map(it => it[..]))
+  expect total_of(review, places, least_moves(review, places, 10_000_000)) is not none
 }
