@@ -4,7 +4,7 @@ pub const blend = 1
 pub const glance = 4     // at a pair, to see whether it has to be measured
 pub const contrast = 80  // with one vision
 pub const difference = 200
-pub const list_shades = 60_000  // of one color
+pub const list_shades = 100_000  // of one color
 
 // For each slot, pair or place that's kept in a list. This is what bounds a search's memory.
 pub const keep = 100

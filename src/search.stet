@@ -49,7 +49,8 @@ fn Moves.add(edit self, more: Moves) {
 }
 
 // A total has to be under `limit`. With a fallback, there's already a way to mend these places.
-data Goal { limit: Int = Int.max_value(), has_fallback: Bool = false }
+// A place that's held moves on by `stride` shades at a time.
+data Goal { limit: Int = Int.max_value(), has_fallback: Bool = false, stride: Int = 1 }
 
 fn Goal.to_beat(self, best: Moves?) -> Goal {
   Goal { ..self, limit: best?.total else return self, has_fallback: true }
@@ -90,11 +91,21 @@ fn Search.mend_all(edit self) -> Moves? {
 
   var moves = Moves {}
   for group in @groups(ids) {
-    quick = @mend_greedily(group)
-    moves.add(try (@mend_group(group, Goal {}.to_beat(quick)) else quick))
+    var best = @mend_greedily(group)
+    for stride in strides(group) {
+      best = @mend_group(group, Goal { stride }.to_beat(best)) else best
+    }
+
+    moves.add(try best)
   }
 
   moves
+}
+
+// A large group may never be finished, so its first rounds skip most shades, to look widely. The
+// last round skips none.
+fn strides(group: [Id]) -> List<Int> {
+  if group.size > 2 { [625, 125, 25, 5, 1] } else { [1] }
 }
 
 // Mends one failure at a time, as a person would from suggestions. That may go too far, or miss a
@@ -186,8 +197,9 @@ fn Search.mend_group(edit self, group: [Id], wanted: Goal) -> Moves? {
   while @shade(id, rank) is some(shade) and least + shade.distance() < goal.limit {
     if @must_stop(goal) { break }
     @move(id, rank)
-    rank += 1
-    if not @passes_alone(id) { continue }
+    passes = @passes_alone(id)
+    rank += if passes { goal.stride } else { 1 }
+    if not passes { continue }
 
     var found = @mend(others, Goal { ..goal, limit: goal.limit - shade.distance() }) else continue
     found.add(@moves([id]))

@@ -145,3 +145,18 @@ test "one move that mends a check is found, however many other places have a par
   places = in_base((["text", "page"] + layers).map(it => it[..]))
   expect total_of(review, places, least_moves(review, places, 10_000_000)) is not none
 }
+
+test "a repair is found where every color has to move a long way before any of them fits" {
+  var design = design_of(`{"themes": {"base": {}}}`)
+  names = ["a", "b", "c", "d", "e"]
+  for at, name in names {
+    design = design.changed_by(Change.setting(Place { theme: "base", color: name }, hex("#888")))
+    for other in names[..at] {
+      apart = json.object().put("kind", "difference").put("colors", [name, other]).put("min", 22)
+      design.checks["{name}{other}"] = json.decode(apart.finish())
+    }
+  }
+
+  (review, places) = (Review.of(design), in_base(names))
+  expect total_of(review, places, least_moves(review, places, 30_000_000)) is not none
+}
