@@ -28,6 +28,8 @@ pub type Blends {
 
 pub fn Blends.new() -> Blends { Blends {} }
 
+pub fn Blends.slot_count(self) -> Int { @colors.size }
+
 pub fn Blends.input(edit self, color: Color) -> Slot {
   slot = u32(@colors.size)
   @colors.push(Color { ..color, alpha: 255 })

@@ -31,7 +31,10 @@ pub data Repair {
   change: Change,
 }
 
-const search_effort = 1_800_000_000
+// A few seconds' work, in the units of costs.stet. Two places have some 230,000 pairs of shades,
+// and in five themes with 15 checks, up to 6,300 blends may follow each. This has to cover all of
+// those.
+const search_effort = 2_000_000_000
 
 // `named` lists the places that may move, in place of those that the draft sets.
 pub fn Repair.of(released: Design, draft: Change, named: List<Text>?) -> Repair {

@@ -159,6 +159,7 @@ fn Search.mend(edit self, ids: [Id], goal: Goal) -> Moves? {
 
 // Moves each place on until it passes the checks that are up to it alone. No repair moves it less.
 fn Search.settle(edit self, ids: [Id], goal: Goal) -> Bool {
+  @effort -= costs.glance * ids.size
   var total = @total(ids)
   for id in ids {
     if @must_stop(goal) { return false }

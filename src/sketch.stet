@@ -19,7 +19,7 @@ data Pair {
 
 pub type Sketch {
   checks: List<Check>,
-  visions: List<Matrix>,
+  eyes: List<Eye>,
   blends: Blends = Blends.new(),
   pairs: List<Pair> = [],
   pairs_by_slot: Map<Slot, List<u32>> = Map(),
@@ -30,7 +30,7 @@ pub fn Sketch.of(review: Review, places: [Place]) -> Sketch? {
   design = review.design
   var sketch = Sketch {
     checks: design.checks.values(),
-    visions: [vision.typical] + design.visions.values(),
+    eyes: ([vision.typical] + design.visions.values()).map(matrix => Eye { matrix }),
   }
 
   paints = paint_all(edit sketch.blends, review, places)
@@ -146,7 +146,7 @@ pub fn Sketch.reach(self, place: u32) -> Reach {
 }
 
 pub fn Sketch.move(edit self, reach: Reach, shade: Color, edit effort: Int) {
-  effort -= costs.blend * reach.slots.size
+  effort -= costs.blend(@blends.slot_count()) * reach.slots.size
   @blends.set(reach.slots, shade)
 }
 
@@ -157,10 +157,16 @@ pub fn Sketch.passes(edit self, number: u32, edit effort: Int) -> Bool {
 
   wanted = @checks[pair.check]
   pair.measured = (a, b)
-  for turn in 0..@visions.size {
-    at = (pair.weakest_vision + turn) % @visions.size
-    effort -= if wanted is :contrast(_) { costs.contrast } else { costs.difference }
-    pair.passed = wanted.measure(@visions[at], a, b) >= wanted.min()
+  for turn in 0..@eyes.size {
+    at = (pair.weakest_vision + turn) % @eyes.size
+    (first, second) = (@eyes[at].see(a, edit effort), @eyes[at].see(b, edit effort))
+    (score, cost) = match wanted {
+      :contrast(_) => (vision.contrast(first, second), costs.contrast)
+      :difference(_) => (vision.difference(first, second), costs.difference)
+    }
+
+    effort -= cost
+    pair.passed = score >= wanted.min()
     if not pair.passed {
       pair.weakest_vision = at
       break
@@ -168,4 +174,19 @@ pub fn Sketch.passes(edit self, number: u32, edit effort: Int) -> Bool {
   }
 
   pair.passed
+}
+
+// One kind of vision. Simulating it is most of a measurement's work, and the same colors recur.
+data Eye { matrix: Matrix, recent: Map<Color, Color> = Map() }
+
+const max_recent = 4_096
+
+fn Eye.see(edit self, color: Color, edit effort: Int) -> Color {
+  if @recent.get(color) is some(seen) { return seen }
+  if @recent.size == max_recent { @recent.clear() }
+
+  effort -= costs.simulate
+  seen = vision.seen_with(@matrix, color)
+  @recent[color] = seen
+  seen
 }
