@@ -160,3 +160,17 @@ test "a repair is found where every color has to move a long way before any of t
   (review, places) = (Review.of(design), in_base(names))
   expect total_of(review, places, least_moves(review, places, 30_000_000)) is not none
 }
+
+test "one group with no repair means none at all, which is only certain once it's been searched" {
+  (signal_review, signal_places) = many_signals(20)
+  review = Review.of(signal_review.design.changed_by(json.decode<Change>(`
+    {
+      "themes": {"base": {"colors": {"mist": "#0001", "haze": "#0001"}}},
+      "checks": {"faint": {"kind": "difference", "colors": ["mist", "haze"], "on": ["page"], "min": 50}}
+    }
+    `)))
+
+  places = signal_places + in_base(["mist", "haze"])
+  expect least_moves(review, places, plenty) == Outcome { colors: none }
+  expect least_moves(review, places, 20_000_000) == Outcome { colors: none, is_finished: false }
+}
