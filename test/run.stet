@@ -47,6 +47,16 @@ fn expect_every_name(api: web.Client) {
   }
 }
 
+// One adjustment mends every failure, just as the suggestion does.
+fn expect_repair(api: web.Client, report: json.Tree, suggested: Str) {
+  id = report.at("reviewed").at("draft").text()
+  repair = service.post(api, "/drafts/{id}/repair", `{"revision":1,"based_on":1}`, 200)
+  messages = repair.at("adjustments").items().map(it => it.at("message").text())
+  if messages != [suggested] or not repair.at("search_finished").bool() {
+    panic("the repair isn't the suggested one")
+  }
+}
+
 fn main() {
   var server = service.start()
   api = service.designer()
@@ -61,6 +71,7 @@ fn main() {
   report = try_release(api, setting_ink("#ccc"), 422)
   if report.at("failure_count").int() != 25_000 { panic("some failures are missing") }
   suggestion = report.at("failures").item(0).at("suggestions").item(0)
+  expect_repair(api, report, suggestion.at("message").text())
   _ = try_release(api, suggestion.at("change").json(), 201)
 
   // The release is really on the disk.
