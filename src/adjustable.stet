@@ -16,6 +16,10 @@ pub fn plain_value(themes: Themes, place: Place) -> Color? {
 // The places that are named, or else the adjustable ones that the draft sets. Each is listed once,
 // in ASCII order of theme and then color. `review` has the draft applied.
 pub fn places(review: Review, draft: Change, named: List<Text>?) -> List<Place> {
+  claim if succeeds {
+    every place in result { is_asked_for(draft, named, place) }
+  }
+
   found = match named {
     some(names) => Set.of(names).keys().sorted().map(name => place_named(review, name))
     none => set_by(draft).filter(place => plain_value(review.design.themes, place) is not none)
@@ -24,7 +28,20 @@ pub fn places(review: Review, draft: Change, named: List<Text>?) -> List<Place> 
   found.sorted_by(place => (place.theme[..], place.color[..]))
 }
 
+pub spec fn is_asked_for(draft: Change, named: List<Text>?, place: Place) -> Bool {
+  match named {
+    some(names) => any name in names { is_name_of(name, place) }
+    none => draft.themes.get(place.theme) is some(some(theme)) and theme.colors.has(place.color)
+  }
+}
+
+spec fn is_name_of(name: Str, place: Place) -> Bool {
+  name.cut('/') is (theme, some(color)) and theme == place.theme and color == place.color
+}
+
 fn set_by(draft: Change) -> List<Place> {
+  claim every place in result { is_asked_for(draft, none, place) }
+
   var found = List<Place>()
   for theme, wanted in draft.themes {
     for color, _ in (wanted else continue).colors { found.push(Place { theme, color }) }
@@ -34,6 +51,8 @@ fn set_by(draft: Change) -> List<Place> {
 }
 
 fn place_named(review: Review, name: Str) -> Place {
+  claim if succeeds { is_name_of(name, result) }
+
   (theme, some(color)) = name.cut('/') else fail refused(name, "a place is written theme/color")
   place = Place { theme, color }
   if plain_value(review.design.themes, place) is none { fail refused(name, reason(review, place)) }

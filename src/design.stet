@@ -30,9 +30,39 @@ pub fn Change.setting(place: Place, color: Color) -> Change {
 }
 
 pub fn Change.set_color(edit self, place: Place, color: Color) {
+  claim identical(@checks, old @checks) and identical(@visions, old @visions)
+  claim every name: Text {
+    @parent_for(name) == (old self).parent_for(name)
+      and @removes(name) == (old self).removes(name)
+      and @themes.has(name) == ((old @themes).has(name) or name == place.theme)
+  }
+
+  claim every name: Text {
+    every other: Text {
+      if name == place.theme and other == place.color {
+        @formula_for(name, other) is some(some(:plain(:literal(it)))) and it == color
+      } else {
+        @formula_for(name, other) == (old self).formula_for(name, other)
+      }
+    }
+  }
+
+  // allow(slow-guard): a name has at most 64 bytes.
   edit theme = @themes.get_or_insert(place.theme, ThemeChange {})
     else panic("a theme that's removed has no color to set")
+
+  // allow(slow-guard): a name has at most 64 bytes.
   theme.colors[place.color] = Formula.plain(:literal(color))
+}
+
+pub spec fn Change.removes(self, theme: Text) -> Bool { @themes.get(theme) is some(none) }
+
+pub spec fn Change.parent_for(self, theme: Text) -> Name?? {
+  if @themes.get(theme) is some(some(it)) { it.parent } else { none }
+}
+
+pub spec fn Change.formula_for(self, theme: Text, color: Text) -> Formula?? {
+  if @themes.get(theme) is some(some(it)) { it.colors.get(color) } else { none }
 }
 
 // Whether it changes what the themes are held to.
@@ -52,6 +82,15 @@ pub fn Design.changed_by(take self, change: Change) -> Design {
   claim is_patched(old @checks, change.checks, result.checks)
   claim every name: Name {
     is_theme_changed((old @themes).get(name), change.themes.get(name), result.themes.get(name))
+  }
+
+  claim every theme: Name {
+    every color: Name {
+      if not change.removes(theme) {
+        written(result.themes, theme, color)
+          == (change.formula_for(theme, color) else written(old @themes, theme, color))
+      }
+    }
   }
 
   for name, wanted in change.themes {
@@ -74,6 +113,11 @@ pub fn Design.changed_by(take self, change: Change) -> Design {
   patch(edit @visions, change.visions)
   patch(edit @checks, change.checks)
   self
+}
+
+// A theme's own formula for a color.
+pub spec fn written(themes: Themes, theme: Text, color: Text) -> Formula? {
+  (try themes.get(theme)).colors.get(color)
 }
 
 // A theme that's named is made if it isn't there, and keeps the parent and colors that aren't

@@ -44,7 +44,8 @@ test "in the model, a repair passes, moves only shades, and is as short as any o
   }
 
   expect repair.search_finished and repair.found == shown.failures().is_empty()
-  expect released.changed_by(json.encode(repair.change)).tables() == shown.tables()
+  saved = merged(json.decode<Change>(draft), repair.adjustments)
+  expect released.changed_by(json.encode(saved)).tables() == shown.tables()
   expect repair_of(draft, named.reversed() + named) == repair
 
   total = repair.adjustments.sum(it => it.lightness.abs())

@@ -7,7 +7,7 @@ import ./access
 import ./adjustable { NotAdjustable }
 import ./family { Flaw }
 import ./refusal
-import ./repair { Adjustment, Repair }
+import ./repair { Adjustment, Repair, merged }
 import ./state { database, Draft, Reviewed, Revision, State }
 import ./vision { Score }
 
@@ -100,7 +100,8 @@ fn save(caller: SignedIn<Text>, request: Request, id: Str, wanted: Wanted) -> Re
     if repair.adjustments.is_empty() { return respond(reviewed, repair) }
 
     revision = current.revision + 1
-    state.drafts.put(id, Draft { ..current, revision, change: Frozen.of(repair.change) })
+    change = Frozen.of(merged(current.change, repair.adjustments))
+    state.drafts.put(id, Draft { ..current, revision, change })
     respond(Reviewed { ..reviewed, revision }, repair)
   })
 }

@@ -152,6 +152,8 @@ fn Search.mend_by_one_move(edit self, pair: u32) -> Bool {
 // left where it was, and no nearer shade of it is tried, since those have been ruled out.
 fn Search.mend(edit self, ids: [Id], goal: Goal) -> Moves? {
   ranks = ids.map(id => @places[id].rank)
+
+  // allow(may-not-terminate): each level holds one more place, and the effort covers a few thousand.
   found = if @settle(ids, goal) { @mend_groups(ids, goal) } else { none }
   for at, id in ids { @move(id, ranks[at]) }
   found
