@@ -174,3 +174,17 @@ test "one group with no repair means none at all, which is only certain once it'
   expect least_moves(review, places, plenty) == Outcome { colors: none }
   expect least_moves(review, places, 20_000_000) == Outcome { colors: none, is_finished: false }
 }
+
+test "with a page that ties the others together, the total is the least over all of its shades" {
+  page = Place { theme: "sepia", color: "page" }
+  others = in_base(["bad", "brand", "good"])
+  design = changed(brand_json, signals).changed_by(Change.setting(others[1], hex("#2f81f7")))
+  totals = ([Shade { color: hex("#f4ecd8") }] + shades_of(hex("#f4ecd8"))).filter_map(shade => {
+    moved = Review.of(design.changed_by(Change.setting(page, shade.color)))
+    shade.distance() + (try total_of(moved, others, least_moves(moved, others, plenty)))
+  })
+
+  (review, places) = (Review.of(design), others + [page])
+  outcome = least_moves(review, places, plenty)
+  expect outcome.is_finished and total_of(review, places, outcome) == totals.min()
+}
