@@ -58,6 +58,47 @@ A report also names what apps would gain or lose, which shows up a slip such as 
 `removed_colors` give the names that each table gains or loses, inherited ones included, as in
 `{"base": ["badge"]}`. A theme with no such names is left out. None of this stops a release.
 
+## Repair a whole draft
+
+A suggestion mends one failure. A repair is one set of adjustments with which nothing fails, and
+which moves the colors as few points as it can in all. To go on from above:
+
+```sh
+api /drafts/$id/repair
+api /drafts/$id/repair --json '{"revision": 1, "based_on": 1}'
+api /releases --json '{"draft": "'$id'", "revision": 2, "based_on": 1}'
+```
+
+The first call saves nothing, and gives:
+
+```json
+{"reviewed": {"draft": "…", "revision": 1, "based_on": 1}, "found": true,
+ "adjustments": [{"theme": "base", "color": "accent", "from": "#2464c8", "to": "#1c5cc0",
+   "lightness": -2.52, "message": "Darken accent in base by 2.52 points, from #2464c8 to #1c5cc0."}],
+ "total": 2.52, "search_finished": true}
+```
+
+The second merges those adjustments into the draft, and gives the same with the new revision. With
+no adjustments, the revision stays. If nothing is found, it gets 422 `no_repair`.
+
+A place, such as `base/accent`, can move only if that theme itself defines it as a plain `#` value.
+Colors that refer to it or blend it follow. By default, those that the draft sets may move. To name
+the places instead, add `?adjust=base/accent,base/page`, or post `adjust` as a list. An empty one
+lets nothing move, and a name that can't move gets 422 `not_adjustable`. A GET's address and headers
+have 32 KiB in all, and a POST's body 2 MiB.
+
+`search_finished` is true only if no repair has a smaller total or, when none is found, none exists.
+The search has a fixed effort, which takes up to about five seconds, even at every limit.
+
+- It tries the same shades as a suggestion, which come to 400 or so for each place.
+- It finishes for two places in a family of five themes, 15 checks and three visions.
+- Places that no checks tie together are searched separately, so hundreds of them finish, alone or
+  in pairs. Some 15,000 different colors that all have to move use up the effort.
+- Three places that are tied together usually finish, and four or more often don't. A page that may
+  move ties together all that's checked on it.
+- If the effort runs out, you get the best repair so far, which may be far from the least, or none.
+  Naming fewer places then helps.
+
 ## Themes and checks
 
 A draft's `change` names only the themes, colors, visions and checks that it sets. A null removes
@@ -99,6 +140,8 @@ Here a and b take one of the first three forms. To nest formulas, give the inner
 | `DELETE /drafts/:id` | Author, designer | Discards the draft |
 | `GET /drafts/:id/themes/:theme` | Signed in | Previews a table |
 | `GET /drafts/:id/report` | Signed in | Describes failures. Narrow them by `?theme=` and `?check=` |
+| `GET /drafts/:id/repair` | Signed in | Shows a repair. Name its places by `?adjust=` |
+| `POST /drafts/:id/repair` | Author, designer | Saves it. Takes `revision`, `based_on` and any `adjust` |
 | `POST /releases` | Designer | Takes a report's `reviewed`, and releases that draft |
 | `POST /people` | Designer | Invites a contributor by `name`, and gives the `code` |
 | `GET /people`, `DELETE /people/:id` | Designer | Lists people, or removes one |
@@ -129,6 +172,9 @@ should look again. A write can be retried under an `Idempotency-Key`.
   or a vision, and never adds, alters or drops one by an edit.
 - A report names exactly the themes, and the colors of the themes that stay, that the reviewed
   design's tables add to those of the latest release or take from them, however it's narrowed.
+- A repair adjusts only plain values, at places that were named or else that the draft sets. Merging
+  it gives those places the colors that it shows, and leaves every other color's definition, and
+  every parent, check and vision, as the draft had it. One that isn't found has no adjustments.
 - The table that's looked up for an app is the saved one. No draft makes a difference to it, to the
   list of themes or to a refusal.
 - Anything that's painted on an opaque color is opaque, and only opaque colors are measured.
@@ -148,6 +194,8 @@ should look again. A write can be retried under an `Idempotency-Key`.
 - A suggestion's `change` is applied in whole values, and the whole family is reviewed with it. It's
   proved that none is in a report unless its check then passes, along with every check that passed
   before, and that its `change`, `to` and `message` give the same single color and place.
+- A repair is merged into its draft, and the whole family is reviewed with it. It's proved that none
+  is called found unless that review has no failure.
 - Every write is held to the rules about who may do what, about revisions, and that a release never
   changes. So is the limit of 100 drafts, which isn't proved.
 
@@ -163,6 +211,10 @@ should look again. A write can be retried under an `Idempotency-Key`.
 - That merging a suggestion into its draft has the effect that was checked, that one is found for
   each plain color that could mend the check, that it's the nearest, its direction and points, and
   the rest of a report, such as `lifted_checks` and the order of its names.
+- The search for a repair: that it finds one, that its colors are shades, that its total is the
+  least, `search_finished` and its limits. Drawn families are compared with trying every combination
+  of a few shades. The order and wording of the adjustments are only tested too, and so is that the
+  POST saves what the GET shows, or gives the right refusal.
 - That a check for an unknown theme is refused, and so is a family that's over a limit.
 - That a release is whole and is kept, through races, crashes and disk faults.
 - That drafts and releases are still saved and read once they come to more than the server's memory.

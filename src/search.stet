@@ -38,7 +38,8 @@ fn Shade.distance(self) -> Int { Int(@lightness).abs() }
 // `rank` is how many shades come before `shade`, nearest first, starting with `from` itself.
 data Movable { from: Color, reach: Reach, shade: Shade, rank: Int = 0, is_held: Bool = false }
 
-// The places that make a difference to one of the sketch's pairs, and how many aren't held.
+// The places that make a difference to one of the sketch's pairs, and how many aren't held. A pair
+// is waived while it waits for its turn in `mend_greedily`.
 data Tie { places: List<Id> = [], free_count: Int = 0, is_waived: Bool = false }
 
 data Moves { total: Int = 0, shades: List<(Id, Color)> = [] }
