@@ -1,15 +1,18 @@
 # Notes
 
 ## Open questions about the spec
-None.
+- Should a restore go through if the old colors fail today's checks or visions? The ticket keeps
+  those and names no such refusal, but rule 1 forbids that release. For now rule 1 wins: the restore
+  gets 422, as a draft would, and the designer first has to release a change to the check or vision.
 
 ## What must always hold
 1. Nothing is released while any theme fails a check that applies to it, with typical vision or any
    simulated one. A check that can't be measured has failed.
 2. A suggested color, exactly as it's written, passes its check and breaks no other.
 3. A circular reference is refused, and every step of the loop is named.
-4. Only the designer releases, or changes a check or a simulation.
+4. Only the designer releases or restores, or changes a check or a simulation.
 5. What's released is what the designer reviewed: that revision of the draft, on top of that release.
+   A restore names an earlier release in place of the draft.
 6. A release is whole, is never lost, and never changes. Apps never get a draft's colors.
 7. No edit by a contributor adds, alters or drops a check or a vision in a draft.
 8. A report names exactly the themes, and the colors of the themes that stay, that apps would gain or
@@ -18,6 +21,8 @@ None.
    covers it, with every vision.
 10. Saving a repair changes only the shades of the places that were allowed to move. Every other
     color's definition, and every parent, check and vision, stays as the draft had it.
+11. After a restore, apps get exactly the themes and tables that the restored release gave them.
+12. A restore changes no check, vision, draft or earlier release.
 
 ## Other rules
 - A server holds one family. Nobody signs up: the designer invites contributors, and apps need no
@@ -71,5 +76,8 @@ None.
 - Releasing a draft closes it. Releases are kept for good, and anyone can fetch their tables, even
   from a page on another site. Each keeps its whole design and all of its tables, so the disk grows
   by the size of the family with every release.
+- A restore is refused for the first of these: 403, 400 for its body, 404, `family_changed`,
+  `unknown_reference` for a check whose theme would go, `checks_failed`.
+- A restore brings back the old parents, which may lift a check from a theme. That doesn't stop it.
 - An invitation's code lasts a week. For a lost code or password, the designer removes the person
   and invites them again. A removed contributor's drafts stay, for the designer to release or discard.
