@@ -34,8 +34,8 @@ pub data Release { title: Title, author_name: Text?, released_at: Moment, design
 // What the designer looked at: one revision of a draft, on top of one release.
 pub data Reviewed is Json { draft: Text, revision: Revision, based_on: Size }
 
-// Only `publish` adds to the readonly tables. They're all on disk, since releases are kept for good
-// and one row may take megabytes.
+// Only `add_release` adds to the readonly tables. They're all on disk, since releases are kept for
+// good and one row may take megabytes.
 pub type State {
   pub drafts: store.Table<Text, Draft, store.OnDisk, DraftIndexes> = store.Table(),
   // By their numbers, which count from 1.
@@ -55,14 +55,22 @@ pub fn State.latest(self) -> Int {
   @releases.size()
 }
 
-pub fn State.theme_names(self) -> List<Text> {
+pub fn State.theme_names(self, number: Int) -> List<Text> {
   claim every theme: Text {
-    result.has(theme) == (@tables.row((@last_number(), theme)) is not none)
+    result.has(theme) == (@tables.row((number, theme)) is not none)
   }
 
   claim every i in 1..result.size { result[i - 1] < result[i] }
 
-  @tables.keys_in(:under(@latest())).map(key => key.1)
+  @tables.keys_in(:under(number)).map(key => key.1)
+}
+
+fn State.tables_of(self, number: Int) -> Tables {
+  claim every theme: Text { identical(result.get(theme), @tables.row((number, theme))) }
+
+  Map.of(@theme_names(number), theme => {
+    (theme, @tables.get((number, theme)) else panic("each theme that's listed has a table"))
+  })
 }
 
 pub fn State.latest_tables(self) -> Tables {
@@ -71,9 +79,7 @@ pub fn State.latest_tables(self) -> Tables {
   // Without this, a claim about `last_table` takes a long search.
   claim 0 <= @last_number() <= Int.max_value()
 
-  Map.of(@theme_names(), theme => {
-    (theme, @tables.get((@latest(), theme)) else panic("each theme that's listed has a table"))
-  })
+  @tables_of(@latest())
 }
 
 pub fn State.design(self) -> Design {
@@ -101,11 +107,14 @@ pub fn State.review(self, change: Change) -> Review { Review.of(@design().change
 pub fn State.reviewed_draft(self, reviewed: Reviewed) -> Draft {
   draft = error.found(@drafts.get(reviewed.draft))
   draft.expect_revision(reviewed.revision)
-  if reviewed.based_on != @latest() {
+  @expect_latest(reviewed.based_on)
+  draft
+}
+
+fn State.expect_latest(self, seen: Int) {
+  if seen != @latest() {
     fail error.conflict("The latest release is now {@latest()}.", code: "family_changed")
   }
-
-  draft
 }
 
 // Makes the next release, and closes its draft.
@@ -148,10 +157,17 @@ pub fn State.publish(edit self, tx: Tx, reviewed: Reviewed, approved: Approved) 
     panic("the approval is for this draft, on top of the latest release")
   }
 
+  release = @add_release(tx, draft.title, draft.author, approved)
+  @drafts.remove(reviewed.draft)
+  release
+}
+
+// `author` is a member's id.
+fn State.add_release(edit self, tx: Tx, title: Title, author: Str, approved: Approved) -> Release {
   number = @latest() + 1
   release = Release {
-    title: draft.title,
-    author_name: tx.members.get(draft.author)?.name,
+    title,
+    author_name: tx.members.get(author)?.name,
     released_at: tx.now,
     design: Frozen.of(approved.review.design),
   }
@@ -171,7 +187,6 @@ pub fn State.publish(edit self, tx: Tx, reviewed: Reviewed, approved: Approved) 
     @tables.insert((number, theme), table)
   }
 
-  @drafts.remove(reviewed.draft)
   prove if (old self).is_valid() { has_tables_of(release.design, number, @tables) }
   release
 }

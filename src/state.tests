@@ -92,7 +92,7 @@ fn publish_with_approval_of(change_json: Str) -> State {
 
 test "a draft is released only with the approval of its own design" {
   state = publish_with_approval_of(`{"themes": {"base": {"colors": {"ink": "#000"}}}}`)
-  expect state.theme_names() == ["base"] and state.design().themes.keys() == ["base"]
+  expect state.theme_names(1) == ["base"] and state.design().themes.keys() == ["base"]
 
   other = each(`{}`, `{"themes": {"base": {"colors": {"ink": "#001"}}}}`)
   sim.allow_panics(1)

@@ -20,7 +20,7 @@ fn list(_: Anyone, request: Request) -> ThemeNames {
 }
 
 fn latest_names(state: State) -> ThemeNames {
-  ThemeNames { release: state.latest(), themes: state.theme_names() }
+  ThemeNames { release: state.latest(), themes: state.theme_names(state.latest()) }
 }
 
 fn show_latest(_: Anyone, request: Request, theme: Str) -> Response {
