@@ -82,7 +82,7 @@ fn set_up_customer(name: Str) -> Customer {
   Customer {
     people: [author],
     staff: [dee],
-    staff_only: ["/people/*", "POST /releases"],
+    staff_only: ["/people/*", "POST /releases", "POST /releases/:number/restore"],
     leavers: [(spare, spare.new_request("POST", "/logout", ""))],
   }
 }

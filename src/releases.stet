@@ -1,4 +1,4 @@
-// The routes for making a release, and for reading what each one was made from.
+// The routes for making or restoring a release, and for reading what each one was made from.
 import error
 import json { Json }
 import server/http { Request, Response, SignedIn, Staff }
@@ -7,11 +7,12 @@ import ./design { Design }
 import ./drafts { Wanted }
 import ./refusal
 import ./report { Report }
-import ./review { Approved }
+import ./review { Approved, Review }
 import ./state { database, Release, Reviewed, State }
 
 pub fn add_routes(edit router: http.Router<Text>) {
   router.write("POST /releases", release)
+  router.write("POST /releases/:number/restore", restore)
   router.read("GET /releases", list)
   router.read("GET /releases/:number", show)
   router.read("GET /design", show_design)
@@ -25,9 +26,8 @@ fn summary(number: Int, it: Release) -> Summary {
 
 type Verdict = approved(Frozen<Approved>) | refused(Response) | stale(error.Error)
 
-fn verdict(state: State, reviewed: Reviewed) -> Verdict {
-  draft = state.reviewed_draft(reviewed) catch e { return :stale(e) }
-  review = state.review(draft.change) catch flaw { return :refused(refusal.respond(flaw)) }
+fn verdict(state: State, reviewed: Reviewed?, take design: Design) -> Verdict {
+  review = Review.of(design) catch flaw { return :refused(refusal.respond(flaw)) }
   if review.approval() is some(approved) { return :approved(Frozen.of(approved)) }
   :refused(refusal.checks_failed(Report.of(state, reviewed, review)))
 }
@@ -35,10 +35,33 @@ fn verdict(state: State, reviewed: Reviewed) -> Verdict {
 // The checks are made before the write, so that other writers don't wait for them. Every refusal is
 // made inside it, so that a retry under an idempotency key gets its first answer.
 fn release(designer: Staff<Text>, request: Request, reviewed: Reviewed) -> Response {
-  found = database.read(request, state => verdict(state, reviewed))
+  found = database.read(request, state => {
+    draft = state.reviewed_draft(reviewed) catch e { return Verdict.stale(e) }
+    verdict(state, reviewed, state.design().changed_by(draft.change))
+  })
+
   database.write(request, designer, (state, tx) => match found {
     :approved(approved) => {
       made = state.publish(tx, reviewed, approved)
+      http.json_of(201, summary(state.latest(), made))
+    }
+    :refused(response) => response
+    :stale(e) => fail e
+  })
+}
+
+data Seen is Json { based_on: Size }
+
+// The old themes are held to today's checks and visions, and are refused just as a draft would be.
+fn restore(designer: Staff<Text>, request: Request, number: Int, seen: Seen) -> Response {
+  found = database.read(request, state => {
+    design = state.restored_design(number, seen.based_on) catch e { return Verdict.stale(e) }
+    verdict(state, reviewed: none, design)
+  })
+
+  database.write(request, designer, (state, tx) => match found {
+    :approved(approved) => {
+      made = state.restore(tx, number, seen.based_on, approved)
       http.json_of(201, summary(state.latest(), made))
     }
     :refused(response) => response

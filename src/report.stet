@@ -1,4 +1,4 @@
-// What releasing a draft would do, and what stands in its way.
+// What releasing a draft, or restoring a release, would do, and what stands in its way.
 import format
 import json { Json }
 import server/http
@@ -19,9 +19,9 @@ pub data Failure is Json {
 // The names of some colors, by theme.
 pub type ColorNames = Map<Text, List<Text>>
 
-// `reviewed` is what the designer sends back to release the draft.
+// `reviewed` is what the designer sends back to release the draft. A restore has no draft.
 pub data Report is Json {
-  reviewed: Reviewed,
+  reviewed: Reviewed?,
   passes: Bool,
   changed_themes: List<Text>,
   added_themes: List<Text>,
@@ -43,7 +43,7 @@ const search_effort = 2_000_000
 
 pub fn Report.of(
   state: State,
-  reviewed: Reviewed,
+  reviewed: Reviewed?,
   review: Review,
   focus: Focus = Focus {},
 ) -> Report {

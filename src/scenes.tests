@@ -47,6 +47,10 @@ pub fn release(designer: TestClient, id: Str, based_on: Int, revision: Int = 1) 
   designer.post("/releases", reviewed.finish())
 }
 
+pub fn restore(designer: TestClient, number: Int, based_on: Int) -> Reply {
+  designer.post("/releases/{number}/restore", json.object().put("based_on", based_on).finish())
+}
+
 // Starts with the sound family as release 1, and passes the designer to the scene.
 pub fn with_family(scene: fn(TestClient)) { with_release(samples.sound_json, scene) }
 

@@ -162,6 +162,27 @@ pub fn State.publish(edit self, tx: Tx, reviewed: Reviewed, approved: Approved) 
   release
 }
 
+// The latest release's checks and visions, with the themes of this one. Fails if there's no such
+// release, or if the latest is no longer the one that the designer saw.
+pub fn State.restored_design(self, number: Int, based_on: Int) -> Design {
+  earlier = error.found(@releases.get(number))
+  @expect_latest(based_on)
+  Design { ..@design(), themes: earlier.design.themes }
+}
+
+// Makes the next release from the themes of an earlier one. They need a new approval, since the
+// checks and visions may have changed.
+pub fn State.restore(edit self, tx: Tx, number: Int, based_on: Int, approved: Approved) -> Release {
+  if approved.review.design != @restored_design(number, based_on) {
+    panic("the approval is for these themes, with the latest checks and visions")
+  }
+
+  // The saved tables may have been worked out by another version of the program.
+  if approved.review.tables != @tables_of(number) { panic("the same themes make the same tables") }
+
+  @add_release(tx, "Back to release {number}", tx.user_id, approved)
+}
+
 // `author` is a member's id.
 fn State.add_release(edit self, tx: Tx, title: Title, author: Str, approved: Approved) -> Release {
   number = @latest() + 1
@@ -247,7 +268,7 @@ pub State is saved_state.Stored {
     // These are proved for every route, and never run, since they'd review every release again.
     if not tx.skips_proof {
       proved require if before.is_valid() { after.is_valid() }
-      proved require if before.is_valid() { after.releases_only_a_draft_of(before) }
+      proved require if before.is_valid() { after.only_releases_or_restores(before) }
     }
 
     within_quota = drafts.all_new_values(
@@ -287,11 +308,27 @@ spec fn has_tables_of(design: Design, number: Int, tables: ReleasedTables) -> Bo
 
 pub proof fn new_state_is_valid() { claim State {}.is_valid() }
 
-// A write makes one release at most, by applying a draft to the one before and closing that draft.
-spec fn State.releases_only_a_draft_of(self, before: State) -> Bool {
-  @last_number() == before.last_number() or @is_next_release_of(before)
+// A write makes one release at most, and in one of these two ways.
+spec fn State.only_releases_or_restores(self, before: State) -> Bool {
+  @last_number() == before.last_number()
+    or @is_next_release_of(before)
+    or any number: Int { @is_restore_of(before, number) }
 }
 
+// The next release has that one's themes and tables, and no check, vision or draft has changed.
+spec fn State.is_restore_of(self, before: State, number: Int) -> Bool {
+  @last_number() == before.last_number() + 1
+    and before.releases.row(number) is some(earlier)
+    and before.last_design() is some(latest)
+    and @releases.row(@last_number()) is some(release)
+    and release.design.themes == earlier.design.themes
+    and release.design.checks == latest.checks
+    and release.design.visions == latest.visions
+    and (every theme: Text { @last_table(theme) == before.tables.row((number, theme)) })
+    and every id: Text { identical(@drafts.row(id), before.drafts.row(id)) }
+}
+
+// It applies a draft to the release before, and closes that draft.
 spec fn State.is_next_release_of(self, before: State) -> Bool {
   @last_number() == before.last_number() + 1 and any id: Text {
     before.drafts.row(id) is some(draft)
