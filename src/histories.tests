@@ -1,4 +1,5 @@
-// Runs drawn histories of drafts, releases and power failures on the server and on the model.
+// Runs drawn histories of drafts, releases, restores and power failures on the server and on the
+// model.
 import json
 import random { Rng }
 import server/scenarios { Reply, TestClient, anonymous, power_loss, start }
@@ -94,24 +95,48 @@ fn History.release(edit self, at: Int) {
   reply = scenes.release(@dee, draft.id, based_on: draft.seen.1, revision: draft.seen.0)
   if draft.seen != (draft.revision, @latest()) {
     expect reply.status() == 409
-  } else if expect_any_flaw(reply, model) {
-    return
-  } else if not model.failures().is_empty() {
-    expect reply.status() == 422 and reply.int_at("report.failure_count") == model.failures().size
-    expect_names(reply.json_at("report"), @releases[@latest()], model)
-  } else {
-    expect reply.status() == 201 and reply.int_at("release") == @latest() + 1
-
-    // The next draft is built on this. Its colors may be spelled another way.
-    saved = json.decode<Model>(@dee.get("/design").json_at("design"))
-    expect saved.visions == model.visions and saved.checks == model.checks
-    expect saved.tables() == model.tables()
-    @releases.push(model)
+  } else if @expect_verdict(reply, model) {
     @drafts.remove(at)
   }
 }
 
+fn History.restore(edit self, number: Int, based_on: Int) {
+  reply = scenes.restore(@dee, number, based_on)
+  if not (1 <= number <= @latest()) {
+    expect reply.status() == 404
+  } else if based_on != @latest() {
+    expect reply.status() == 409
+  } else if @expect_verdict(reply, @releases[@latest()].restored_to(@releases[number])) {
+    expect @dee.get("/design").json_at("design.themes")
+      == @dee.get("/releases/{number}").json_at("design.themes")
+  }
+}
+
+// Returns whether the model may be released, in which case it's now the latest release.
+fn History.expect_verdict(edit self, reply: Reply, model: Model) -> Bool {
+  if expect_any_flaw(reply, model) { return false }
+  if not model.failures().is_empty() {
+    expect reply.status() == 422 and reply.int_at("report.failure_count") == model.failures().size
+    expect_names(reply.json_at("report"), @releases[@latest()], model)
+    return false
+  }
+
+  expect reply.status() == 201 and reply.int_at("release") == @latest() + 1
+
+  // The next draft is built on this. Its colors may be spelled another way.
+  saved = json.decode<Model>(@dee.get("/design").json_at("design"))
+  expect saved.visions == model.visions and saved.checks == model.checks
+  expect saved.tables() == model.tables()
+  @releases.push(model)
+  true
+}
+
 fn History.take_step(edit self, edit rng: Rng) {
+  if rng.chance(0.3) {
+    based_on = if rng.chance(0.8) { @latest() } else { rng.below(@latest() + 2) }
+    @restore(rng.below(@latest() + 2), based_on)
+  }
+
   if @drafts.is_empty() { return @propose(drawn.change(edit rng)) }
 
   at = rng.below(@drafts.size)

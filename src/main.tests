@@ -1,4 +1,5 @@
 // These tests run the whole server through races, faults and generated requests.
+import json
 import tasks
 import server/access_test { Customer }
 import server/request_search
@@ -65,7 +66,46 @@ test "whatever fails, a release is whole or absent, and is kept once it's acknow
   })
 }
 
-test "whatever is drafted and released, apps get what the model says" (seed: u64) {
+test "a restore that races with a new check, or with another restore, never undoes it" {
+  stricter = `
+    {"themes": {"base": {"colors": {"accent": "#123456"}}},
+      "checks": {"links": {"kind": "contrast", "text": "link", "on": ["page"], "min": 7}}}
+    `
+
+  with_family(dee => {
+    id = draft(dee, stricter)
+    statuses = simulate(only: [], () => tasks.map_index(3, i => match i {
+      0 => scenes.release(dee, id, 1).status()
+      else => scenes.restore(dee, 1, based_on: 1).status()
+    }))
+
+    expect statuses.sorted() == [201, 409, 409]
+    expect anonymous().get("/themes").int_at("release") == 2
+    link = anonymous().get("/themes/sepia").text_at("link")
+    limit = json.parse(dee.get("/design").json_at("design.checks.links")).at("min").float()
+    expect (link, limit) == if statuses[0] == 201 { ("#123456", 7.0) } else { ("#1a4fa0", 4.5) }
+  })
+}
+
+test "whatever fails, a restore is whole or absent, and a retry makes it just once" {
+  with_family(dee => {
+    expect release_once(dee, draft(dee, setting("base", "accent", "#123456"))).status() == 201
+    keyed = dee.with_header("idempotency-key", "back-to-1")
+    reply = simulate(() => scenes.restore(keyed, 1, based_on: 2))
+
+    is_restored = anonymous().get("/themes").int_at("release") == 3
+    if reply.end is :status(201) { expect is_restored }
+    for theme in ["base", "sepia", "print", "poster"] {
+      link = anonymous().get("/themes/{theme}").text_at("link")
+      expect link == if is_restored { "#1a4fa0" } else { "#123456" }
+    }
+
+    expect scenes.restore(keyed, 1, based_on: 2).int_at("release") == 3
+    expect dee.get("/releases").int_at("releases.size") == 3
+  })
+}
+
+test "whatever is drafted, released and restored, apps get what the model says" (seed: u64) {
   set_time_limit(120s)
   histories.expect_model_history(seed)
 }

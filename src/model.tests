@@ -41,6 +41,11 @@ pub fn Model.changed_by(take self, change_json: Str) -> Model {
   self
 }
 
+// A restore takes the themes of the earlier release, and leaves the checks and visions.
+pub fn Model.restored_to(self, earlier: Model) -> Model {
+  Model { themes: earlier.themes, visions: @visions, checks: @checks }
+}
+
 data ThemeChange { parent: Text?? = none, colors: Map<Text, Text?> = Map() }
 
 data Change is Json {

@@ -2,6 +2,7 @@
 // would notice if a rule were weakened.
 import sim
 import tasks
+import ./samples
 
 fn draft_by(author: Str, change_json: Str = "\{}", revision: Revision = 1) -> Draft {
   change = json.decode<Change>(change_json) catch _ { panic("that isn't a change") }
@@ -99,4 +100,26 @@ test "a draft is released only with the approval of its own design" {
   expect tasks.isolated(() => publish_with_approval_of(other).latest()) fails tasks.StopReport {
     ..,
   }
+}
+
+// Dee restores release 1 with an approval of what this change makes of it. Its one table has `ink`.
+fn restore_with_approval_of(change_json: Str, ink: Str) -> State {
+  var state = publish_with_approval_of(`{"themes": {"base": {"colors": {"ink": "#000"}}}}`)
+  state.tables.put((1, "base"), Map.of_pairs([("ink", samples.hex(ink))]))
+  approved =
+    state.review(json.decode<Change>(change_json)).approval() else panic("it has no checks")
+  tx = saved_state.fake_tx("dee", Moment.epoch(), designer_role)
+  _ = state.restore(tx, 1, based_on: 1, approved)
+  state
+}
+
+test "a release is restored only with the approval of its own design, and its own tables" {
+  expect restore_with_approval_of(`{}`, "#000").latest() == 2
+
+  (change, ink) =
+    each((`{"visions": {"a": [[1, 0, 0], [0, 1, 0], [0, 0, 1]]}}`, "#000"), (`{}`, "#001"))
+  sim.allow_panics(1)
+  expect tasks.isolated(
+    () => restore_with_approval_of(change, ink).latest()
+  ) fails tasks.StopReport { .. }
 }
