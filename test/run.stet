@@ -57,6 +57,21 @@ fn expect_repair(api: web.Client, report: json.Tree, suggested: Str) {
   }
 }
 
+// The first release comes back whole, and is then refused once every check is stricter.
+fn expect_restore(api: web.Client) {
+  _ = service.post(api, "/releases/1/restore", `{"based_on":2}`, 201)
+  for theme in 0..50 {
+    restored = api.get_json<json.Tree>("/themes/{name(theme)}")
+    first = api.get_json<json.Tree>("/releases/1/themes/{name(theme)}")
+    if restored.json() != first.json() { panic("a restored table is different") }
+  }
+
+  stricter = largest_family().replace(`"#333"`, `"#000"`).replace(`"min":4.5`, `"min":20`)
+  _ = try_release(api, stricter, 201)
+  refusal = service.post(api, "/releases/1/restore", `{"based_on":4}`, 422)
+  if refusal.at("report").at("failure_count").int() != 25_000 { panic("some failures are missing") }
+}
+
 fn main() {
   var server = service.start()
   api = service.designer()
@@ -81,6 +96,8 @@ fn main() {
   if table.size != 1_000 or table[name(999)] != suggestion.at("to").text() {
     panic("the release is lost")
   }
+
+  expect_restore(api)
 
   // On Windows, :term is a kill.
   stopped = exec.stop(server, :term, 10s)
