@@ -173,6 +173,10 @@ pub fn State.restored_design(self, number: Int, based_on: Int) -> Design {
 // Makes the next release from the themes of an earlier one. They need a new approval, since the
 // checks and visions may have changed.
 pub fn State.restore(edit self, tx: Tx, number: Int, based_on: Int, approved: Approved) -> Release {
+  claim if succeeds { based_on == old @last_number() }
+  claim if succeeds and (old self).is_valid() { @is_valid() and @is_restore_of(old self, number) }
+  claim identical(@drafts, old @drafts)
+
   if approved.review.design != @restored_design(number, based_on) {
     panic("the approval is for these themes, with the latest checks and visions")
   }
@@ -185,6 +189,10 @@ pub fn State.restore(edit self, tx: Tx, number: Int, based_on: Int, approved: Ap
 
 // `author` is a member's id.
 fn State.add_release(edit self, tx: Tx, title: Title, author: Str, approved: Approved) -> Release {
+  claim if succeeds and (old self).is_valid() {
+    every theme: Text { identical(@last_table(theme), approved.review.tables.get(theme)) }
+  }
+
   number = @latest() + 1
   release = Release {
     title,
