@@ -99,6 +99,32 @@ The search has a fixed effort, which takes up to about five seconds, even at eve
 - If the effort runs out, you get the best repair so far, which may be far from the least, or none.
   Naming fewer places then helps.
 
+## Go back to an earlier release
+
+If a release looks wrong in the apps, the designer restores an earlier one. `based_on` is the latest
+release as they last saw it. To go on from above, and undo release 2:
+
+```sh
+api /releases/1/restore --json '{"based_on": 2}'
+```
+
+```json
+{"release": 3, "title": "Back to release 1", "author": "dee", "released_at": "…"}
+```
+
+Release 3 has just the themes of release 1, with their parents and formulas, so apps get the same
+tables as they did then. Checks and visions stay as they were in release 2. Open drafts stay too,
+and now apply to release 3. A number that no release has gets 404, and a `based_on` that isn't the
+latest gets 409 `family_changed`.
+
+The old colors have to pass today's checks, with today's visions, or nothing is saved:
+
+- If one fails, or needs a color that would go, you get 422 `checks_failed`. Its `report` is about
+  the old themes, suggestions included, and has no `reviewed`.
+- If one is for a theme that would go, you get 422 `unknown_reference`.
+
+To go back anyway, first release a draft that loosens or removes that check or vision.
+
 ## Themes and checks
 
 A draft's `change` names only the themes, colors, visions and checks that it sets. A null removes
@@ -143,6 +169,7 @@ Here a and b take one of the first three forms. To nest formulas, give the inner
 | `GET /drafts/:id/repair` | Signed in | Shows a repair. Name its places by `?adjust=` |
 | `POST /drafts/:id/repair` | Author, designer | Saves it. Takes `revision`, `based_on` and any `adjust` |
 | `POST /releases` | Designer | Takes a report's `reviewed`, and releases that draft |
+| `POST /releases/:number/restore` | Designer | Takes `based_on`, and releases those themes again |
 | `POST /people` | Designer | Invites a contributor by `name`, and gives the `code` |
 | `GET /people`, `DELETE /people/:id` | Designer | Lists people, or removes one |
 
@@ -166,10 +193,12 @@ should look again. A write can be retried under an `Idempotency-Key`.
 - A theme's table has just its own and inherited colors, each with the value of its formula.
 - A family with a loop of parents or of colors is never accepted. A refusal's `loop` is a real one,
   with every step, once round. A parent or a color that's called unknown really is.
-- A release is refused unless the draft's revision and the latest release are the ones that the
+- A draft's release is refused unless its revision and the latest release are the ones that the
   designer named, and an edited draft always has a new revision.
-- Only the designer releases. A contributor changes only their own drafts, starts none with a check
-  or a vision, and never adds, alters or drops one by an edit.
+- A restore is refused unless the latest release is the one that the designer named. It changes no
+  draft or earlier release.
+- Only the designer releases or restores. A contributor changes only their own drafts, starts none
+  with a check or a vision, and never adds, alters or drops one by an edit.
 - A report names exactly the themes, and the colors of the themes that stay, that the reviewed
   design's tables add to those of the latest release or take from them, however it's narrowed.
 - A repair adjusts only plain values, at places that were named or else that the draft sets. Merging
@@ -189,8 +218,11 @@ should look again. A write can be retried under an `Idempotency-Key`.
 
 **Checked on every call**
 - A draft is reviewed before the write that releases it. That write applies the draft to the latest
-  release again, and saves nothing unless it gets the approved design. It's proved that no route
-  makes a release in any other way.
+  release again, and saves nothing unless it gets the approved design.
+- A restore is reviewed before its write too. That write saves nothing unless the approved design
+  has the restored release's themes and the latest one's checks and visions, and its tables equal
+  the ones that the restored release saved. It's proved that the new release then has just those,
+  and that no route makes a release in any but these two ways.
 - A suggestion's `change` is applied in whole values, and the whole family is reviewed with it. It's
   proved that none is in a report unless its check then passes, along with every check that passed
   before, and that its `change`, `to` and `message` give the same single color and place.
@@ -204,8 +236,9 @@ should look again. A write can be retried under an `Idempotency-Key`.
   simulations, contrast and difference. Drawn families are compared with a model that's written from
   this page and shares no code with the program: their tables, loops, verdicts and measurements.
 - That each route passes on the right values and accepts what it should. Drawn histories of drafts,
-  releases and power failures are compared with that model, and an app's replies are compared with
-  and without a draft.
+  releases, restores and power failures are compared with that model, and an app's replies are
+  compared with and without a draft.
+- A restore's title and author, which refusal it gets first, and that a retry makes it just once.
 - That a contributor's edit is accepted with the saved checks and visions, however they're spelled,
   and which refusal an edit gets first.
 - That merging a suggestion into its draft has the effect that was checked, that one is found for
@@ -218,5 +251,5 @@ should look again. A write can be retried under an `Idempotency-Key`.
 - That a check for an unknown theme is refused, and so is a family that's over a limit.
 - That a release is whole and is kept, through races, crashes and disk faults.
 - That drafts and releases are still saved and read once they come to more than the server's memory.
-- A family at every limit in NOTES.md. A release of it takes under a second, and a report with
-  suggestions takes a few.
+- A family at every limit in NOTES.md. A release or a restore of it takes under a second, and a
+  report with suggestions takes a few.
