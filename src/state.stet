@@ -190,7 +190,9 @@ pub fn State.restore(edit self, tx: Tx, number: Int, based_on: Int, approved: Ap
 // `author` is a member's id.
 fn State.add_release(edit self, tx: Tx, title: Title, author: Str, approved: Approved) -> Release {
   claim if succeeds and (old self).is_valid() {
-    every theme: Text { identical(@last_table(theme), approved.review.tables.get(theme)) }
+    every theme: Text {
+      identical(@last_table(theme), approved.review.tables.get(theme))
+    }
   }
 
   number = @latest() + 1
