@@ -183,15 +183,18 @@ should look again. A write can be retried under an `Idempotency-Key`.
 
 ## What's proved, and what isn't
 
+A *design* is a family's themes, checks and visions. To *review* one is to work out its tables and
+make all of its checks.
+
 **Proved**
-- A design is approved only if every theme meets every check that covers it, with typical vision and
-  each simulation. That includes which themes a check covers, and which layers it paints in which
-  order. A check that can't be measured isn't met. A review lists every such failure, and no others.
-- Whatever the route, every saved release has an approved design, all of that design's tables and no
-  others. Releases are numbered with no gaps, and never change.
-- A change sets or removes what it names, and leaves all else alone.
+- In every release, every theme meets every check that covers it, with typical vision and each
+  simulation. That includes which themes a check covers, and which layers it paints in which order.
+  Only opaque colors are measured, and a check that can't be measured isn't met.
+- A release has all of its design's tables and no others. Releases are numbered with no gaps, and
+  never change.
 - A theme's table has just its own and inherited colors, each with the value of its formula.
-- A family with a loop of parents or of colors is never accepted. A refusal's `loop` is a real one,
+- A change sets or removes what it names, and leaves all else alone.
+- A family with a loop of parents or of colors is never released. A refusal's `loop` is a real one,
   with every step, once round. A parent or a color that's called unknown really is.
 - A draft's release is refused unless its revision and the latest release are the ones that the
   designer named, and an edited draft always has a new revision.
@@ -199,37 +202,40 @@ should look again. A write can be retried under an `Idempotency-Key`.
   draft or earlier release.
 - Only the designer releases or restores. A contributor changes only their own drafts, starts none
   with a check or a vision, and never adds, alters or drops one by an edit.
-- A report names exactly the themes, and the colors of the themes that stay, that the reviewed
-  design's tables add to those of the latest release or take from them, however it's narrowed.
+- A report's `passes` is true exactly when nothing fails, and each check that it lists as failed in
+  a theme really fails there.
+- However it's narrowed, a report names exactly the themes that apps would gain or lose, and the
+  colors that they'd gain or lose in the themes that stay.
 - A repair adjusts only plain values, at places that were named or else that the draft sets. Merging
   it gives those places the colors that it shows, and leaves every other color's definition, and
   every parent, check and vision, as the draft had it. One that isn't found has no adjustments.
 - The table that's looked up for an app is the saved one. No draft makes a difference to it, to the
   list of themes or to a refusal.
-- Anything that's painted on an opaque color is opaque, and only opaque colors are measured.
 
 **Where the proofs stop**
-- They take the numbers for a blend, a simulation, a contrast and a difference as they're given.
-- They start once a request has been read and its caller signed in, and end before a reply is sent.
-  They trust the libraries for the store, Maps and JSON.
-- They cover calls that return. None says that a request won't panic, or that a good one is accepted.
+- They don't show that the formulas for a blend, a simulation, a contrast and a difference are right.
+- They leave out reading a request, signing in and sending the reply. They trust the libraries for
+  the store, Maps and JSON.
+- Whatever the route, a saved release passes its checks and never changes, and nobody does more than
+  they may. The rest is proved of the code that the routes call. That a route hands it the right
+  draft, release and numbers is only tested.
+- They cover calls that return. None says that a request won't panic or run out of time, or that a
+  good one is accepted.
 - The proof about every saved release starts from an empty store. Releases that are already on the
   disk aren't reviewed again, even if a later version of the program measures differently.
 
 **Checked on every call**
 - A draft is reviewed before the write that releases it. That write applies the draft to the latest
-  release again, and saves nothing unless it gets the approved design.
-- A restore is reviewed before its write too. That write saves nothing unless the approved design
-  has the restored release's themes and the latest one's checks and visions, and its tables equal
-  the ones that the restored release saved. It's proved that the new release then has just those,
-  and that no route makes a release in any but these two ways.
+  release again, and saves nothing unless it gets the design that passed.
+- A restore is reviewed before its write too. That write saves nothing unless the design that passed
+  has the restored release's themes and tables, and the latest one's checks and visions. It's proved
+  that the new release then has just those, and that every release comes from a draft or a restore.
 - A suggestion's `change` is applied in whole values, and the whole family is reviewed with it. It's
-  proved that none is in a report unless its check then passes, along with every check that passed
-  before, and that its `change`, `to` and `message` give the same single color and place.
+  proved that a suggestion is only shown if its check then passes, along with every check that
+  passed before. Its `change`, `to` and `message` are proved to agree on one color for one place.
 - A repair is merged into its draft, and the whole family is reviewed with it. It's proved that none
   is called found unless that review has no failure.
-- Every write is held to the rules about who may do what, about revisions, and that a release never
-  changes. So is the limit of 100 drafts, which isn't proved.
+- A write is refused if it would give anyone over 100 drafts. That limit isn't proved.
 
 **Only tested**
 - Reading a request and its formulas, writing a color as text, and the numbers for blends,
@@ -241,15 +247,19 @@ should look again. A write can be retried under an `Idempotency-Key`.
 - A restore's title and author, which refusal it gets first, and that a retry makes it just once.
 - That a contributor's edit is accepted with the saved checks and visions, however they're spelled,
   and which refusal an edit gets first.
+- That a report counts and describes the failures that it should, and the rest of it: its words and
+  numbers, `changed_themes`, `lifted_checks` and the order of its names.
 - That merging a suggestion into its draft has the effect that was checked, that one is found for
-  each plain color that could mend the check, that it's the nearest, its direction and points, and
-  the rest of a report, such as `lifted_checks` and the order of its names.
+  each plain color that could mend the check, and its direction and points. Also that it's the
+  nearest of the shades that are tried, and that those keep the color's hue and opacity.
 - The search for a repair: that it finds one, that its colors are shades, that its total is the
   least, `search_finished` and its limits. Drawn families are compared with trying every combination
   of a few shades. The order and wording of the adjustments are only tested too, and so is that the
   POST saves what the GET shows, or gives the right refusal.
-- That a check for an unknown theme is refused, and so is a family that's over a limit.
+- That a draft with a loop or an unknown reference can't be saved. That a check for an unknown theme
+  is refused, and so is a family that's over a limit.
+- Signing in, and that only the designer invites or removes people.
 - That a release is whole and is kept, through races, crashes and disk faults.
 - That drafts and releases are still saved and read once they come to more than the server's memory.
-- A family at every limit in NOTES.md. A release or a restore of it takes under a second, and a
-  report with suggestions takes a few.
+- One family at every limit in NOTES.md. A release or a restore of it takes under a second, and a
+  report with suggestions takes a few. Chains of thousands of references can make a report time out.
