@@ -59,3 +59,69 @@ same color, with `search_finished` true. Other pure blues do the same, and #ee00
   acknowledged release was lost, and in the last two cases the server refuses to start.
 - A family at every limit, with the longest names and a 17 MB design, through 71 releases. Listing 50
   of those takes over 3 seconds.
+
+## 2027-01-08, a second look at the same program
+
+### Bugs
+**1. A suggestion to darken one theme's color turns another theme's from red to blue, without a word.**
+Release this:
+
+```json
+{"themes": {
+  "base": {"colors": {"page": "#fff", "brand": "#1a4fa0", "link": "mix(brand, page, 10%)"}},
+  "red": {"parent": "base", "colors": {"brand": "#b00020"}}},
+ "checks": {"links": {"kind": "contrast", "text": "link", "on": ["page"], "min": 4.5}}}
+```
+
+Red's link is #b81a36. Then draft brand #2f6fd6 in base. Only base changes, and only base fails.
+
+Whatever is suggested, red's link should stay red, or else the suggestion should say that it won't.
+SPEC.md asks for lightness adjustments, and NOTES.md says that a suggestion keeps a color's hue and is
+"for the theme that fails". It does let one replace a formula there, but says nothing of recoloring
+other themes, and a colorblind designer may not see that it has.
+
+The report's only suggestion is "Darken link in base by 2.58 points, from #447dda to #3d75d1." With
+its `change` merged, the draft is released, and `GET /themes/red` has brand #b00020 and link #3d75d1,
+which is blue. With a plain `"link": "brand"` and brand #3b78e0, the second of two suggestions does the
+same, though both read "by 1.58 points, from #3b78e0 to #3673db". The only hint is that the next
+report has red in `changed_themes`.
+
+### For the owner to decide
+- **A blend that fails may get no suggestion, though a small one would mend it.** `light` has accent
+  #0550ae, label #fff and hover `mix(accent, label, 15%)`. Its child `dark` has accent #79c0ff and label
+  #0d1117, and a check holds label on hover to 4.5. A draft of accent #0969da in light fails, with no
+  suggestions and `search_finished` true. Darkening that accent by 3.46 points mends it, as a repair
+  finds. NOTES.md lets a suggestion move only the colors that the check names.
+- **A repair can turn a light theme dark.** Draft a theme with page #fff, and #4caf50, #ff9800, #03a9f4,
+  #9e9e9e and #ffc107 each held to 4.5 on it. The repair makes the page #363636, since its total of 67.64
+  points is less than the 86.65 for darkening the five. A POST saves that, unless `adjust` leaves it out.
+- **Pale reds and greens are called gray.** A report says "error (#ffebee, light gray) looks too much
+  like ok (#e8f5e9, light gray)" of two common alert backgrounds. #fef2f2 and #f0fdf4 are both "white",
+  and the browns #5d4037 and #6d4c41 are "dark red". The designer may have only these words to go by.
+- **An old draft can bring back a removed theme with one color, and unchecked.** Give every check
+  `"theme": "base"`, draft a new page for its child sepia, and release sepia's removal. The draft now
+  passes, and its sepia has only a page. The report shows just that sepia is in `added_themes`.
+- **A lost password costs a contributor their drafts.** Once they're removed and invited again, as
+  NOTES.md says to do, editing their earlier draft gets 403 `not_yours`. Its release has no author.
+- **A contributor can delete the designer's checks with their draft,** though an edit can't drop them.
+  The discard gets 204, and nothing brings them back.
+- **Two retries don't get their first answer.** Under the same `Idempotency-Key`, an invitation gets 409
+  `already_done` with no code, and so does a saved repair whose answer is over 1 MiB (8,000 places).
+  Inviting the name again gives a new code.
+
+### Tried, with nothing else found
+- Upgrading the data of two earlier builds, from before and after the tables went on disk. Releases,
+  drafts, sessions, ETags, retries and the quota carried over, and restores and repairs worked.
+- Changing bytes in the store's files, cutting them short and deleting them, with 121 releases. The
+  server refused to start, gave 500 for the damaged rows, or was unharmed, and never gave wrong colors.
+- Files that can't grow, and a data folder that's a link or is replaced in use. Nothing that was
+  acknowledged was lost.
+- Reports and repairs for design systems of 4 to 50 themes. With 10 themes and 141 checks, about half
+  of the failures that are described need narrowing to get suggestions, which then come.
+- 709 drawn repairs of up to 20 places. Where the searches finished, renaming and reordering the colors
+  changed no verdict or total, and no subset of the places did better. An unfinished repair was the
+  same after a restart, on one core, and with its places in another order.
+- 60 searches of three seconds at once. All got 504 after 30 seconds, but apps and drafts were served.
+- Old invitation codes, six joins at once, and a contributor removed while their repair was searched.
+- Misspelled fields, themes named like files, a contributor sending back extreme matrices, the ETags of
+  720 tables with the same colors in other orders, and a list of 200 of the largest releases (9 seconds).
