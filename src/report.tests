@@ -124,3 +124,47 @@ test "a check that's narrowed is lifted from the themes that it no longer covers
       == `[{"theme":"base","check":"body"}]`
   })
 }
+
+// The messages of the suggestions for a report's one failure, whose search has finished.
+fn suggested(report: Reply) -> List<Text> {
+  expect report.int_at("failure_count") == 1
+  expect report.json_at("failures.0.search_finished") == "true"
+  List.filled_by(report.int_at("failures.0.suggestions.size"), at => {
+    report.text_at("failures.0.suggestions.{at}.message")
+  })
+}
+
+// Red inherits this formula for its link, and has a brand of its own.
+fn two_brands(link: Str) -> Text {
+  samples.merged(setting("base", "link", link), `
+    {
+      "themes": {
+        "base": {"colors": {"page": "#fff", "brand": "#1a4fa0"}},
+        "red": {"parent": "base", "colors": {"brand": "#b00020"}}
+      },
+      "checks": {"links": {"kind": "contrast", "text": "link", "on": ["page"], "min": 4.5}}
+    }
+    `)
+}
+
+test "a blend isn't replaced where another theme makes its own color of it" {
+  with_release(two_brands("mix(brand, page, 10%)"), dee => {
+    report = dee.get("/drafts/{draft(dee, setting("base", "brand", "#2f6fd6"))}/report")
+    expect report.json_at("failures.0.measurements.0.measured") == "4.04"
+    expect not suggested(report).any(message => message.contains("link in base"))
+  })
+}
+
+test "a reference is replaced only once no theme inherits another color by it" {
+  with_release(two_brands("brand"), dee => {
+    change = setting("base", "brand", "#3b78e0")
+    expect suggested(dee.get("/drafts/{draft(dee, change)}/report"))
+      == ["Darken brand in base by 1.58 points, from #3b78e0 to #3673db."]
+
+    with_own_link = samples.merged(change, setting("red", "link", "brand"))
+    expect suggested(dee.get("/drafts/{draft(dee, with_own_link)}/report")) == [
+      "Darken brand in base by 1.58 points, from #3b78e0 to #3673db.",
+      "Darken link in base by 1.58 points, from #3b78e0 to #3673db.",
+    ]
+  })
+}
