@@ -59,6 +59,25 @@ spec fn nearest(themes: Themes, line: [Text], color: Text) -> Formula? {
   own.colors.get(color) else nearest(themes, line[1..], color)
 }
 
+// Whether a color that's set at this place would be the theme's, as its own or by inheritance.
+spec fn Family.would_get(self, theme: Text, place: Place) -> Bool {
+  @lineages.get(theme) is some(line) and any at in 0..line.size {
+    line[at] == place.theme and every nearer in 0..at {
+      @themes.get(line[nearer]) is some(it) and not it.colors.has(place.color)
+    }
+  }
+}
+
+// Every theme that would get a color that's set at this place has `from` there now.
+pub spec fn Family.replaces_only(self, tables: Tables, place: Place, from: Color) -> Bool {
+  opaque
+  every theme: Text {
+    if @would_get(theme, place) {
+      color_at(tables, Place { theme, color: place.color }) == from
+    }
+  }
+}
+
 // Whether the formula of one place, its own or inherited, refers to the other.
 spec fn Family.needs(self, place: Place, other: Place) -> Bool {
   formula = @definition(place) else return false

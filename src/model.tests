@@ -81,6 +81,12 @@ fn Model.formula(self, place: Str) -> Text? {
   @ancestry(theme).filter_map(it => @themes[it].colors.get(try color)).first()
 }
 
+// The place whose formula this one has, which is itself unless it's inherited.
+pub fn Model.defined_at(self, place: Str) -> Text? {
+  (theme, some(color)) = place.cut('/') else return none
+  "{try @ancestry(theme).first_where(it => @themes[it].colors.has(color))}/{color}"
+}
+
 fn Model.color_names(self, theme: Str) -> List<Text> {
   Set.of(@ancestry(theme).flat_map(it => @themes[it].colors.keys())).keys()
 }

@@ -42,7 +42,8 @@ pub fn advise(review: Review, trial: Trial, edit effort: Int) -> Advice {
   advice
 }
 
-// It mends the trial whether a person copies its `change`, its `to` or its `message`.
+// It mends the trial whether a person copies its `change`, its `to` or its `message`, and in no
+// theme does it take the place of any color but its `from`.
 pub spec fn is_sound(review: Review, trial: Trial, it: Suggestion) -> Bool {
   mends(review, trial, it.change) and any place: Place { is_about(review, place, it) }
 }
@@ -50,6 +51,7 @@ pub spec fn is_sound(review: Review, trial: Trial, it: Suggestion) -> Bool {
 spec fn is_about(review: Review, place: Place, it: Suggestion) -> Bool {
   review.tables.get(place.theme) is some(table)
     and table.get(place.color) == it.from
+    and review.family.replaces_only(review.tables, place, it.from)
     and sets_only(it.change, place, it.to)
     and says(it, place)
 }

@@ -161,3 +161,29 @@ test "each plain color that has a shade that mends the check in the model gets a
     expect advice.search_finished and adjusted.sorted() == menders.sorted()
   }
 }
+
+fn place_told_by(message: Str) -> Text {
+  [_, color, "in", theme, ..] = message.words().list()[..] else panic("that isn't a suggestion")
+  "{theme}/{color}"
+}
+
+test "in the model, every theme that gets a suggested color had the one that it replaces" (
+  seed: u64,
+) {
+  var rng = random.new(seed)
+  draft = merged(drawn.first_change, drawn.tied_colors(edit rng))
+  review = Review.of(design_of(draft)) catch _ { return }
+  trial = rng.choice(review.failed) else return
+  model = Model {}.changed_by(draft)
+  var effort = 1_000_000
+  for it in advise(review, trial, edit effort).suggestions {
+    mended = model.changed_by(json.encode(it.change))
+    for theme, table in model.tables() {
+      for color, before in table {
+        if mended.defined_at("{theme}/{color}") == place_told_by(it.message) {
+          expect before == it.from.text()
+        }
+      }
+    }
+  }
+}
