@@ -23,6 +23,8 @@
     color's definition, and every parent, check and vision, stays as the draft had it.
 11. After a restore, apps get exactly the themes and tables that the restored release gave them.
 12. A restore changes no check, vision, draft or earlier release.
+13. Every theme that would get a suggestion's `to`, as its own or by inheritance, has its `from` there
+    in the draft.
 
 ## Other rules
 - A server holds one family. Nobody signs up: the designer invites contributors, and apps need no
@@ -61,6 +63,7 @@
 - A suggestion keeps a color's hue and opacity, and loses vividness only where a screen can't show
   it. It's for the theme that fails, where it replaces any formula, or for the place where the
   color's value is written. Each is checked alone, so ask for a new report after applying one.
+- Colors that refer to a suggested one, or blend it, follow it, even in other themes.
 - A suggestion adjusts one of the two colors that the check compares, or a layer that shows through.
 - A suggestion may leave another failed check failing, even by more.
 - A report's searches share a fixed effort. If `search_finished` is false, narrowing the report to

@@ -120,6 +120,18 @@ pub fn Family.source(self, place: Place) -> Place? {
   none
 }
 
+// Whether the place's theme has `from` there, and so does each that would inherit a new value for
+// it.
+pub fn Family.heirs_all_have(self, tables: Tables, place: Place, from: Color) -> Bool {
+  claim result == @replaces_only(tables, place, from)
+
+  @lineages.all((theme, line) => {
+    tables[theme].get(place.color) == from
+      or line.first_where(it => it == place.theme or @themes[it].colors.has(place.color))
+        != place.theme
+  })
+}
+
 pub fn Family.set_color(edit self, place: Place, color: Color) {
   // allow(slow-guard): a name has at most 64 bytes.
   @themes[place.theme].colors[place.color] = :plain(:literal(color))

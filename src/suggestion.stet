@@ -98,13 +98,16 @@ fn search(review: Review, trial: Trial, place: Place, edit effort: Int) -> Outco
     mends(review, trial, it.change) and is_about(review, place, it)
   }
 
+  // Another theme may make its own color of the formula that a shade would replace.
+  from = review.tables[place.theme][place.color]
+  if not review.family.heirs_all_have(review.tables, place, from) { return :no_shade_works }
+
   if effort <= 0 { return :out_of_effort }
   effort -= color_count(review)  // for the copy
   var family = copy review.family
 
   // A trial that one shade broke is likely to stop the next ones too, so it's watched from then on.
   var watched: List<Trial> = [trial]
-  from = review.tables[place.theme][place.color]
   for to in shades.of(from) {
     if effort <= 0 { return :out_of_effort }
     family.set_color(place, to)
