@@ -1,4 +1,4 @@
-import server/scenarios { Reply, anonymous }
+import server/scenarios { Reply, TestClient, anonymous }
 import ./samples { line_json }
 import ./scenes { draft, log_in, setting, with_release, with_server }
 
@@ -147,11 +147,23 @@ fn two_brands(link: Str) -> Text {
     `)
 }
 
+// Drafts this change, and releases it with its report's first suggestion. Returns that report.
+fn release_as_suggested(designer: TestClient, change: Str) -> Reply {
+  id = draft(designer, change)
+  report = designer.get("/drafts/{id}/report")
+  mended = samples.merged(change, report.json_at("failures.0.suggestions.0.change"))
+  expect scenes.revise(designer, id, 1, mended).status() == 200
+  expect scenes.release(designer, id, 1, revision: 2).status() == 201
+  report
+}
+
 test "a blend isn't replaced where another theme makes its own color of it" {
   with_release(two_brands("mix(brand, page, 10%)"), dee => {
-    report = dee.get("/drafts/{draft(dee, setting("base", "brand", "#2f6fd6"))}/report")
+    report = release_as_suggested(dee, setting("base", "brand", "#2f6fd6"))
     expect report.json_at("failures.0.measurements.0.measured") == "4.04"
-    expect not suggested(report).any(message => message.contains("link in base"))
+    expect suggested(report) == ["Darken brand in base by 2.91 points, from #2f6fd6 to #2666cc."]
+    expect anonymous().get("/themes/base").text_at("link") == "#3c75d1"
+    expect anonymous().get("/themes/red").text_at("link") == "#b81a36"
   })
 }
 
@@ -166,5 +178,31 @@ test "a reference is replaced only once no theme inherits another color by it" {
       "Darken brand in base by 1.58 points, from #3b78e0 to #3673db.",
       "Darken link in base by 1.58 points, from #3b78e0 to #3673db.",
     ]
+  })
+}
+
+const hover_json = `
+  {
+    "themes": {
+      "light": {"colors": {"accent": "#0550ae", "label": "#fff", "hover": "mix(accent, label, 15%)"}},
+      "dark": {"parent": "light", "colors": {"accent": "#79c0ff", "label": "#0d1117"}}
+    },
+    "checks": {"labels": {"kind": "contrast", "text": "label", "on": ["hover"], "min": 4.5}}
+  }
+  `
+
+test "a blend is mended by a color that it's made from, however many steps away" {
+  further = `
+    {"themes": {"light": {"colors": {
+      "hover": "mix(button, label, 15%)", "button": "fade(accent, 100%)"
+    }}}}
+    `
+
+  with_release(samples.merged(hover_json, each(`{}`, further)), dee => {
+    report = release_as_suggested(dee, setting("light", "accent", "#0969da"))
+    expect report.json_at("failures.0.measurements.0.measured") == "3.97"
+    expect suggested(report) == ["Darken accent in light by 3.46 points, from #0969da to #005fca."]
+    expect anonymous().get("/themes/light").text_at("hover") == "#2677d2"
+    expect anonymous().get("/themes/dark").text_at("hover") == "#69a6dc"
   })
 }
