@@ -249,6 +249,47 @@ pub fn Model.scores(self, theme: Str, name: Str) -> Map<Text, F64>? {
   })
 }
 
+// The places that a failure's suggestions may be for, in their order. It has to be measurable.
+pub fn Model.places_to_suggest(self, theme: Str, name: Str) -> List<Text> {
+  wanted = @checks[name]
+  compared: List<Text> = if wanted.text is some(text) {
+    [text, wanted.on[0]]
+  } else {
+    wanted.colors
+  }
+
+  var shown = compared.map(color => "{theme}/{color}")
+  var shows_through = shown.any(place => @paint(place).alpha < 255)
+  for layer in wanted.on.map(color => "{theme}/{color}") {
+    if shows_through { shown.push(layer) }
+    shows_through = shows_through and @paint(layer).alpha < 255
+  }
+
+  first = shown.flat_map(place => @plain_places(place, through_blends: false) + [place])
+  later = shown
+    .flat_map(place => @plain_places(place, through_blends: true))
+    .sorted_by(place => place.replace("/", " "))
+  Set.of(first + later).keys().filter(place => @may_set(place))
+}
+
+// Where the plain values are written that this place's color comes from.
+fn Model.plain_places(self, place: Str, through_blends: Bool) -> List<Text> {
+  formula = @formula(place) else panic("the reference is known")
+  if formula.starts_with("#") { return [@defined_at(place) else panic("it has a formula")] }
+  if formula.contains("(") and not through_blends { return [] }
+  @needs(place).flat_map(other => @plain_places(other, through_blends))
+}
+
+// Marks the place, to see which themes would get its new value.
+fn Model.may_set(self, place: Str) -> Bool {
+  (theme, some(color)) = place.cut('/') else panic("it's a place")
+  var marked = copy self
+  marked.themes[theme].colors[color] = "?"
+  @themes.keys()
+    .map(other => "{other}/{color}")
+    .all(other => marked.formula(other) != "?" or @paint(other) == @paint(place))
+}
+
 // Paints all of the layers onto nothing, from the bottom up, as a browser does.
 fn Model.on_screen(self, theme: Str, layers: [Text]) -> Paint? {
   if not layers.all(it => @color_names(theme).has(it)) { return none }

@@ -187,3 +187,32 @@ test "in the model, every theme that gets a suggested color had the one that it 
     }
   }
 }
+
+// Reviews the whole family with each shade of this place.
+fn can_mend(review: Review, trial: Trial, place: Str) -> Bool {
+  (theme, some(color)) = place.cut('/') else panic("that isn't a place")
+  shades.of(review.tables[theme][color]).any(shade => {
+    tried = review.design.changed_by(Change.setting(Place { theme, color }, shade))
+    Review.of(tried).failed.all(it => it != trial and review.failed.has(it))
+  })
+}
+
+test "each place that the model lists gets a suggestion in its turn, if it can mend the check" (
+  seed: u64,
+) {
+  set_time_limit(120s)
+  var rng = random.new(seed)
+  var design = Design {}, model = Model {}
+  for draft in [drawn.first_change, drawn.tied_colors(edit rng), drawn.change(edit rng)] {
+    review = Review.of(design.changed_by(json.decode<Change>(draft))) catch _ { continue }
+    (design, model) = (review.design, model.changed_by(draft))
+    trial = rng.choice(review.failed) else continue
+    if model.scores(trial.theme, trial.check) is none { continue }
+
+    var effort = 1_000_000
+    advice = advise(review, trial, edit effort)
+    expect advice.search_finished
+    expect advice.suggestions.map(it => place_told_by(it.message))
+      == model.places_to_suggest(trial.theme, trial.check).filter(it => can_mend(review, trial, it))
+  }
+}
