@@ -65,9 +65,12 @@
   color's value is written. Each is checked alone, so ask for a new report after applying one.
 - Colors that refer to a suggested one, or blend it, follow it, even in other themes.
 - A suggestion adjusts one of the two colors that the check compares, or a layer that shows through.
+  After those come the places with a plain `#` value that they're made from, by any references and
+  blends, in ASCII order of theme and then color. No place comes twice.
 - A suggestion may leave another failed check failing, even by more.
-- A report's searches share a fixed effort. If `search_finished` is false, narrowing the report to
-  that failure gives it all of the effort.
+- A report's searches share a fixed effort. What blends are made from gets only what's left after
+  every failure's other places, and a failure's `search_finished` is true only if both were searched.
+  If it's false, narrowing the report to that failure gives it all of the effort.
 - A repair moves only places where the theme itself has a plain `#` value: those in `adjust`, or else
   those that the draft sets. An empty `adjust` lets nothing move, and a null one is as if left out.
 - `not_adjustable` is about the first bad name in ASCII order. An empty name, as after a last comma,

@@ -65,12 +65,13 @@ pub fn Report.of(
       and lists_gains(result.removed_colors.get(theme), next, now)
   }
 
-  described = review.failed.filter(trial => {
+  focused = review.failed.filter(trial => {
     trial.theme == (focus.theme else trial.theme) and trial.check == (focus.check else trial.check)
   })
 
+  described = focused.first_items(max_described)
+  advice = suggestion.advise(review, described, search_effort)
   released = state.latest_tables()
-  var effort = search_effort
   Report {
     reviewed,
     passes: review.failed.is_empty(),
@@ -82,11 +83,11 @@ pub fn Report.of(
     removed_colors: colors_only_in(released, review.tables),
     lifted_checks: review.lifted_since(state.design()),
     failure_count: review.failed.size,
-    failures: described.first_items(max_described).map(trial => Failure {
-      theme: trial.theme,
-      check: trial.check,
-      explanation: format.Flat(explanation.explain(review, trial)),
-      advice: format.Flat(suggestion.advise(review, trial, edit effort)),
+    failures: List.filled_by(described.size, at => Failure {
+      theme: described[at].theme,
+      check: described[at].check,
+      explanation: format.Flat(explanation.explain(review, described[at])),
+      advice: format.Flat(advice[at]),
     }),
   }
 }

@@ -22,24 +22,52 @@ pub data Suggestion is Json {
 // A search isn't finished if it ran out of effort, and may then have missed some suggestions.
 pub data Advice is Json { suggestions: List<Suggestion> = [], search_finished: Bool = true }
 
-// `effort` is what's left for all of a report's searches, in colors resolved and pairs measured.
-pub fn advise(review: Review, trial: Trial, edit effort: Int) -> Advice {
-  claim every it in result.suggestions { is_sound(review, trial, it) }
+// Following blends back has an allowance of its own, in colors resolved. So a failure with no place
+// left to try is still known to be finished when others have used up the effort.
+const tracing_effort = 200_000
 
-  var advice = Advice {}
-  wanted = review.design.checks[trial.check]
-  table = review.tables[trial.theme]
-  if wanted.sample(table) is not :pair(_, _) { return advice }
+// Gives each trial its advice. They share the `effort`, in colors resolved and pairs measured.
+pub fn advise(review: Review, trials: [Trial], effort: Int) -> List<Advice> {
+  claim are_sound(review, trials, result)
 
-  for place in places_to_adjust(review.family, trial.theme, wanted.visible_colors(table)) {
-    match search(review, trial, place, edit effort) {
-      :found(suggestion) => advice.suggestions.push(suggestion)
-      :no_shade_works => {}
-      :out_of_effort => advice.search_finished = false
+  var advice = List.filled(trials.size, Advice {}), left = effort, tracing_left = tracing_effort
+  for at, trial in trials {
+    places = direct_places(review.family, shown_places(review, trial))
+    advice[at].try_places(review, trial, places, edit left)
+  }
+
+  // These come last, so that they never take the effort that a direct place needs.
+  for at, trial in trials {
+    if not advice[at].search_finished { continue }
+    match blended_places(review.family, shown_places(review, trial), edit tracing_left) {
+      some(places) => advice[at].try_places(review, trial, places, edit left)
+      none => advice[at].search_finished = false
     }
   }
 
   advice
+}
+
+fn Advice.try_places(edit self, review: Review, trial: Trial, places: [Place], edit effort: Int) {
+  proved require every it in @suggestions { is_sound(review, trial, it) }
+  claim every it in @suggestions { is_sound(review, trial, it) }
+
+  for place in places {
+    match search(review, trial, place, edit effort) {
+      :found(suggestion) => @suggestions.push(suggestion)
+      :no_shade_works => {}
+      :out_of_effort => {
+        @search_finished = false
+        return
+      }
+    }
+  }
+}
+
+spec fn are_sound(review: Review, trials: [Trial], advice: [Advice]) -> Bool {
+  advice.size == trials.size and every at, trial in trials {
+    every it in advice[at].suggestions { is_sound(review, trial, it) }
+  }
 }
 
 // It mends the trial whether a person copies its `change`, its `to` or its `message`, and in no
@@ -79,16 +107,41 @@ spec fn mends(review: Review, trial: Trial, change: Change) -> Bool {
     and every other in after.failed { review.failed.has(other) }
 }
 
-// Each color may be adjusted where it's written, for all that use it, or in this theme alone.
-fn places_to_adjust(family: Family, theme: Str, colors: [Text]) -> List<Place> {
+// The colors that a trial compares, and the layers that show through. There are none unless it can
+// be measured.
+fn shown_places(review: Review, trial: Trial) -> List<Place> {
+  wanted = review.design.checks[trial.check]
+  table = review.tables[trial.theme]
+  if wanted.sample(table) is not :pair(_, _) { return [] }
+  wanted.visible_colors(table).map(color => Place { theme: trial.theme, color })
+}
+
+// Each color may be adjusted where it's written, for all that use it, or in the theme that fails.
+fn direct_places(family: Family, shown: [Place]) -> List<Place> {
   var places = List<Place>()
-  for color in colors {
-    own = Place { theme, color }
+  for own in shown {
     if family.source(own) is some(source) { places.push_unique(source) }
     places.push_unique(own)
   }
 
   places
+}
+
+// Where the other plain values are written that these colors are made from, in ASCII order of theme
+// and then color. Returns none if there's no effort left to find them.
+fn blended_places(family: Family, shown: [Place], edit effort: Int) -> List<Place>? {
+  if effort <= 0 and not shown.is_empty() { return none }
+  formulas = family.formulas_for(shown)
+  effort -= formulas.size
+
+  sources = formulas.filter_map(((place, formula)) => {
+    if formula is :plain(:literal(_)) { family.source(place) } else { none }
+  })
+
+  Set.of(sources)
+    .difference(Set.of(direct_places(family, shown)))
+    .keys()
+    .sorted_by(place => (place.theme[..], place.color[..]))
 }
 
 type Outcome = found(Suggestion) | no_shade_works | out_of_effort

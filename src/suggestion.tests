@@ -8,8 +8,11 @@ import ./scenes { setting }
 
 fn advice_for(design: Design, effort: Int = 1_000_000) -> Advice {
   review = Review.of(design)
-  var left = effort
-  advise(review, review.failed[0], edit left)
+  advice_on(review, review.failed[0], effort)
+}
+
+fn advice_on(review: Review, trial: Trial, effort: Int = 1_000_000) -> Advice {
+  advise(review, [trial], effort)[0]
 }
 
 fn one_theme(colors_json: Str, min: Str) -> Design {
@@ -127,8 +130,7 @@ test "in the model, a suggestion that's merged into its draft mends its check an
     review = Review.of(design.changed_by(json.decode<Change>(draft))) catch _ { continue }
     if rng.choice(review.failed) is some(trial) {
       others = model.changed_by(draft).failures().filter(it => it != "{trial.theme} {trial.check}")
-      var effort = 1_000_000
-      for it in advise(review, trial, edit effort).suggestions {
+      for it in advice_on(review, trial).suggestions {
         mended = model.changed_by(merged(draft, json.encode(it.change)))
         expect mended.failures().all(failure => others.has(failure))
         expect model.changed_by(merged(draft, change_told_by(it.message))) == mended
@@ -175,8 +177,7 @@ test "in the model, every theme that gets a suggested color had the one that it 
   review = Review.of(design_of(draft)) catch _ { return }
   trial = rng.choice(review.failed) else return
   model = Model {}.changed_by(draft)
-  var effort = 1_000_000
-  for it in advise(review, trial, edit effort).suggestions {
+  for it in advice_on(review, trial).suggestions {
     mended = model.changed_by(json.encode(it.change))
     for theme, table in model.tables() {
       for color, before in table {
@@ -209,10 +210,64 @@ test "each place that the model lists gets a suggestion in its turn, if it can m
     trial = rng.choice(review.failed) else continue
     if model.scores(trial.theme, trial.check) is none { continue }
 
-    var effort = 1_000_000
-    advice = advise(review, trial, edit effort)
+    advice = advice_on(review, trial)
     expect advice.search_finished
     expect advice.suggestions.map(it => place_told_by(it.message))
       == model.places_to_suggest(trial.theme, trial.check).filter(it => can_mend(review, trial, it))
   }
+}
+
+test "what a blend is made from comes last, by theme and then color, and each place just once" {
+  design = design_of(`
+    {
+      "themes": {
+        "a": {"colors": {"z": "#777", "Z": "#777", "page": "#fff"}},
+        "a-b": {"parent": "a", "colors": {
+          "ink": "mix(left, right, 50%)", "left": "mix(b, z, 50%)", "right": "mix(Z, more, 50%)",
+          "more": "mix(a/z, edge, 10%)", "edge": "mix(#777, page, 1%)", "b": "#777"
+        }}
+      },
+      "checks": {
+        "body": {"kind": "contrast", "text": "ink", "on": ["page"], "min": 4.5, "theme": "a-b"}
+      }
+    }
+    `)
+
+  expect advice_for(design).suggestions.map(it => place_told_by(it.message))
+    == ["a-b/ink", "a/page", "a-b/page", "a/Z", "a/z", "a-b/b"]
+}
+
+test "what blends are made from gets only the effort that every failure's other places leave" {
+  review = Review.of(design_of(`
+    {
+      "themes": {"t": {"colors": {
+        "page": "#fff", "ink": "#777", "muted": "mix(ink, #fff, 10%)", "note": "#888"
+      }}},
+      "checks": {
+        "blend": {"kind": "contrast", "text": "muted", "on": ["page"], "min": 4.5},
+        "own-blend": {"kind": "contrast", "text": "muted", "on": ["ink"], "min": 2},
+        "plain": {"kind": "contrast", "text": "note", "on": ["page"], "min": 4.5}
+      }
+    }
+    `))
+
+  // What's suggested as the effort grows. A search that isn't finished ends with "...".
+  var stages = List<Text>()
+  for effort in 0..20_000 by 250 {
+    told = advise(review, review.failed, effort).map(advice => {
+      places = advice.suggestions.map(it => place_told_by(it.message)).join(" ")
+      if advice.search_finished { places } else { "{places}..." }
+    })
+
+    stages.push_unique(told.join(" | "))
+  }
+
+  expect stages == [
+    "... | ... | ...",
+    "t/muted... | ... | ...",
+    "t/muted t/page... | ... | ...",
+    "t/muted t/page... | t/muted... | ...",
+    "t/muted t/page... | t/muted | t/note...",
+    "t/muted t/page t/ink | t/muted | t/note t/page",
+  ]
 }
