@@ -1,4 +1,4 @@
-import server/scenarios { anonymous }
+import server/scenarios { Reply, TestClient, anonymous }
 import ./scenes { with_server }
 
 with scenarios
@@ -38,5 +38,44 @@ test "a new password ends the old sessions" {
     reply = dee.put("/password", `{"old_password": "dee password", "new_password": "a longer one"}`)
     expect dee.get("/people").status() == 401
     expect scenarios.as_user("dee").with_login(reply).get("/people").status() == 200
+  })
+}
+
+fn start_with_designer(name: Str) {
+  scenarios.start(["DESIGNER_NAME={name}", "DESIGNER_PASSWORD={name} password"])
+}
+
+fn id_of(designer: TestClient, name: Str) -> Text {
+  people = json.decode<People>(designer.get("/people").body).people
+  people.first_where(it => it.name == name)?.id else panic("they have an account")
+}
+
+fn expect_outranked(reply: Reply) {
+  expect reply.status() == 403 and reply.text_at("error") == "outranked"
+}
+
+fn expect_shut_out(client: TestClient, name: Str) {
+  expect scenes.restore(client, 1, based_on: 1).status() == 401
+  expect scenes.try_log_in(name).status() == 401
+}
+
+test "a later designer shuts out an earlier one, whose drafts and releases stay" {
+  scenes.with_family(dee => {
+    unreleased = scenes.draft(dee, scenes.setting("base", "ink", "#111"))
+    ann = scenes.contributor(dee, "ann")
+    start_with_designer("eve")
+    eve = scenes.log_in("eve")
+    (dee_id, eve_id) = (id_of(dee, "dee"), id_of(dee, "eve"))
+    for caller in [dee, eve] { expect_outranked(caller.delete("/people/{eve_id}")) }
+    for id in [dee_id, eve_id] { expect ann.delete("/people/{id}").status() == 403 }
+
+    expect eve.delete("/people/{dee_id}").status() == 204
+    expect_shut_out(dee, "dee")
+    expect eve.get("/releases").text_at("releases.0.author") == "dee"
+    expect scenes.release(eve, unreleased, 1).status() == 201
+
+    start_with_designer(each("eve", "dee"))
+    expect_shut_out(dee, "dee")
+    expect eve.get("/people").int_at("people.size") == 2
   })
 }

@@ -8,10 +8,12 @@ pub fn with_server(scene: fn()) {
   scenarios.run(main.main, settings: ["DESIGNER_NAME=dee", "DESIGNER_PASSWORD=dee password"], scene)
 }
 
-pub fn log_in(name: Str) -> TestClient {
+pub fn try_log_in(name: Str) -> Reply {
   login = json.object().put("name", name).put("password", "{name} password").finish()
-  as_user(name).with_login(anonymous().post("/login", login))
+  anonymous().post("/login", login)
 }
+
+pub fn log_in(name: Str) -> TestClient { as_user(name).with_login(try_log_in(name)) }
 
 pub fn joining(code: Str, name: Str) -> Text {
   json.object().put("code", code).put("password", "{name} password").finish()
