@@ -1,3 +1,4 @@
+import random
 import server/scenarios { Reply, TestClient, anonymous }
 import ./scenes { with_server }
 
@@ -77,5 +78,45 @@ test "a later designer shuts out an earlier one, whose drafts and releases stay"
     start_with_designer(each("eve", "dee"))
     expect_shut_out(dee, "dee")
     expect eve.get("/people").int_at("people.size") == 2
+  })
+}
+
+type Designer { name: Text, id: Text, client: TestClient, is_removed: Bool = false }
+
+test "whatever the starts and removals, just a later designer removes one, and for good" (
+  seed: u64,
+) {
+  set_time_limit(120s)
+  with_server(() => {
+    var rng = random.new(seed), designers = List<Designer>()  // The oldest is first.
+    for round in 0..6 {
+      name = if round == 0 { "dee" } else { ["al", "dee", "eve", "flo", "zed"][rng.below(5)] }
+      if rng.chance(0.5) { scenarios.power_loss() }
+      start_with_designer(name)
+      if not designers.any(it => it.name == name) {
+        client = scenes.log_in(name)
+        designers.push(Designer { name, id: id_of(client, name), client })
+      }
+
+      for it in designers {
+        expect it.client.get("/people").status() == if it.is_removed { 401 } else { 200 }
+        if it.is_removed and it.name == name { expect_shut_out(it.client, name) }
+      }
+
+      for _ in 0..2 {
+        (caller, target) = (rng.below(designers.size), rng.below(designers.size))
+        reply = designers[caller].client.delete("/people/{designers[target].id}")
+        if designers[caller].is_removed {
+          expect reply.status() == 401
+        } else if designers[target].is_removed {
+          expect reply.status() == 404
+        } else if target < caller {
+          expect reply.status() == 204
+          designers[target].is_removed = true
+        } else {
+          expect_outranked(reply)
+        }
+      }
+    }
   })
 }
