@@ -25,6 +25,7 @@
 12. A restore changes no check, vision, draft or earlier release.
 13. Every theme that would get a suggestion's `to`, as its own or by inheritance, has its `from` there
     in the draft.
+14. A removed designer can do nothing more, and only a later designer can remove one.
 
 ## Other rules
 - A server holds one family. Nobody signs up: the designer invites contributors, and apps need no
@@ -85,5 +86,9 @@
 - A restore is refused for the first of these: 403, 400 for its body, 404, `family_changed`,
   `unknown_reference` for a check whose theme would go, `checks_failed`.
 - A restore brings back the old parents, which may lift a check from a theme. That doesn't stop it.
-- An invitation's code lasts a week. For a lost code or password, the designer removes the person
-  and invites them again. A removed contributor's drafts stay, for the designer to release or discard.
+- An invitation's code lasts a week. For a contributor's lost code or password, the designer removes
+  them and invites them again.
+- A removed contributor's or designer's drafts stay, for a designer to release or discard, and their
+  releases keep their author.
+- Designers whose accounts were made by a build that couldn't remove one count as equally old, so none
+  of them can remove another.

@@ -22,6 +22,14 @@ pub fn add_routes(edit router: http.Router<Text>) {
   })
 }
 
+// Makes the account that the settings name, unless an earlier start did. Staff can remove only
+// those with a lower role, so each designer gets a higher one than all before.
+pub fn add_designer() {
+  highest = database.members().list().items.map(member => member.role).max()
+  role = highest.map(it => it + 1) else designer_role
+  members.add_admin_from_env("DESIGNER_NAME", "DESIGNER_PASSWORD", database, role)
+}
+
 data Person is Json { id: Text, name: Text, is_designer: Bool, has_joined: Bool }
 data People is Json { people: List<Person> }
 

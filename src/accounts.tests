@@ -1,5 +1,9 @@
 import random
+import tasks
+import server/saved_state
+import server/saved_state_disk
 import server/scenarios { Reply, TestClient, anonymous }
+import ./main
 import ./scenes { with_server }
 
 with scenarios
@@ -118,5 +122,61 @@ test "whatever the starts and removals, just a later designer removes one, and f
         }
       }
     }
+  })
+}
+
+// Earlier builds gave every designer the same role.
+fn main_with_old_designers() -> u8 {
+  {
+    with saved_state.Store = saved_state_disk.open(database) {
+      members.add_admin_from_env("FIRST_NAME", "FIRST_PASSWORD", database, 1)
+      members.add_admin_from_env("SECOND_NAME", "SECOND_PASSWORD", database, 1)
+    }
+  } catch _ {
+    panic("the accounts can be saved")
+  }
+
+  main.main()
+}
+
+test "designers from an earlier build are equally old, and older than any that's added" {
+  settings = [
+    "FIRST_NAME=dee",
+    "FIRST_PASSWORD=dee password",
+    "SECOND_NAME=di",
+    "SECOND_PASSWORD=di password",
+  ]
+  scenarios.run(main_with_old_designers, settings: settings, () => {
+    for name in ["eve", "al", "dee"] { start_with_designer(name) }
+
+    [dee, di, eve, al] =
+      ["dee", "di", "eve", "al"].map(scenes.log_in)[..] else panic("there are four")
+    for (caller, name) in [(dee, "di"), (di, "dee"), (dee, "eve"), (eve, "al")] {
+      expect_outranked(caller.delete("/people/{id_of(al, name)}"))
+    }
+
+    for (caller, name) in [(eve, "dee"), (al, "di"), (al, "eve")] {
+      expect caller.delete("/people/{id_of(al, name)}").status() == 204
+    }
+  })
+}
+
+test "a restore that races with its designer's removal is never saved after it" {
+  scenes.with_family(dee => {
+    start_with_designer("eve")
+    (eve, id) = (scenes.log_in("eve"), id_of(dee, "dee"))
+    (status, latest_once_removed) = simulate(
+      only: [],
+      () => tasks.all(
+        () => scenes.restore(dee, 1, based_on: 1).status(),
+        () => {
+          expect eve.delete("/people/{id}").status() == 204
+          anonymous().get("/themes").int_at("release")
+        },
+      ),
+    )
+
+    expect (status, latest_once_removed) is (201, 2) | (401 | 403, 1)
+    expect anonymous().get("/themes").int_at("release") == latest_once_removed
   })
 }

@@ -46,7 +46,7 @@ pub fn main() {
   // Check the settings first, since opening the data may upgrade it, and that can't be undone.
   http_config.validate(host)
   with saved_state.Store = saved_state_disk.open(database) {
-    members.add_admin_from_env("DESIGNER_NAME", "DESIGNER_PASSWORD", database, designer_role)
+    accounts.add_designer()
     cores.each(config.core_count(port), _ => {
       http.serve(
         host,

@@ -8,7 +8,7 @@ import ./design { Change, Design }
 import ./family { Tables }
 import ./review { Approved, Review, is_approved }
 
-// A contributor's role is 0.
+// A contributor's role is 0. This is the first designer's, and each later one's is higher.
 pub const designer_role = 1
 
 pub type Title = Text where 1 <= it.size <= 500
