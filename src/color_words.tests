@@ -21,3 +21,21 @@ test "familiar colors get their familiar names" {
 
   expect describe(hex(color)) == words
 }
+
+test "a pale tint is named by its hue, and a nearly neutral color isn't" {
+  (color, words) = each(
+    ("#ffebee", "light pink"),
+    ("#fef2f2", "light red"),
+    ("#fceded", "light red"),
+    ("#e8f5e9", "light green"),
+    ("#f0fdf4", "light green"),
+    ("#e3f2fd", "light blue"),
+    ("#f6f8fa", "white"),
+    ("#e2e8f0", "light gray"),
+    ("#dddddd", "light gray"),
+    ("#6b7280", "gray"),
+    ("#5d4037", "dark red"),
+  )
+
+  expect describe(hex(color)) == words
+}

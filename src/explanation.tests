@@ -32,3 +32,15 @@ test "a check that can't be measured says why" {
   expect first_explained(design).message
     == "In base, the check links can't be measured, because the theme has no color named link."
 }
+
+test "two pale backgrounds are told apart in words" {
+  design = samples.design_of(`
+    {
+      "themes": {"t": {"colors": {"error": "#ffebee", "ok": "#e8f5e9"}}},
+      "checks": {"alerts": {"kind": "difference", "colors": ["error", "ok"], "min": 15}}
+    }
+    `)
+
+  expect first_explained(design).message
+    .starts_with("In t, error (#ffebee, light pink) looks too much like ok (#e8f5e9, light green).")
+}
