@@ -39,3 +39,19 @@ test "a pale tint is named by its hue, and a nearly neutral color isn't" {
 
   expect describe(hex(color)) == words
 }
+
+test "a color is named by its hue from a chroma of 2.5, or of 1 if its lightness is at least 94" {
+  // Every color that's close to a limit is close to a gray.
+  for green in 0..=255 by 3 {
+    for red in max(0, green - 40)..=min(green + 40, 255) by 2 {
+      for blue in max(0, green - 40)..=min(green + 40, 255) by 2 {
+        color = Color { red: u8(red), green: u8(green), blue: u8(blue) }
+        (lightness, a, b) = vision.oklab(color)
+        (points, chroma) = (100.0 * lightness, 100.0 * a.hypot(b))
+        words = describe(color)
+        has_hue = not ["black", "gray", "white"].any(neutral => words.ends_with(neutral))
+        expect (color, has_hue) == (color, chroma >= 2.5 or (points >= 94.0 and chroma >= 1.0))
+      }
+    }
+  }
+}
