@@ -53,6 +53,10 @@ Among its numbers, that report says:
 
 Each suggestion has a `change`, to merge into the draft's own, theme by theme and color by color.
 
+The names of colors are approximate, so a brown may be called "dark red". On Oklab's scale of 100, a
+color whose lightness is at least 94 is named by its hue if its chroma is at least 1. Any other needs
+a chroma of 2.5. With less, it's called black, gray or white.
+
 A report also names what apps would gain or lose, which shows up a slip such as "brnad".
 `added_themes` and `removed_themes` list the themes. For those that stay, `added_colors` and
 `removed_colors` give the names that each table gains or loses, inherited ones included, as in

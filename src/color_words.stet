@@ -17,7 +17,10 @@ table hue_name(angle: Int) -> Str {
 pub fn describe(color: Color) -> Text {
   (lightness, a, b) = vision.oklab(color)
   shade = if lightness < 0.45 { "dark " } else if lightness > 0.8 { "light " } else { "" }
-  if a.hypot(b) < 0.025 {
+
+  // Near white, a faint tint is enough to be seen as a hue.
+  least_chroma = if lightness >= 0.94 { 0.01 } else { 0.025 }
+  if a.hypot(b) < least_chroma {
     return if lightness < 0.2 {
       "black"
     } else if lightness > 0.97 {
