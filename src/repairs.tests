@@ -219,3 +219,37 @@ test "whatever fails, a repair that's retried under its key is saved once" {
     expect_draft(ann, id, 2, in_base(`{"good": "#00712c", "bad": "#dc4a43"}`))
   })
 }
+
+// A first draft, whose one theme holds its link on its page to `min`.
+fn link_on_page(link: Str, page: Str, min: Str) -> Text {
+  samples.merged(
+    in_base(json.object().put("link", link).put("page", page).finish()),
+    `{"checks": {"links": {"kind": "contrast", "text": "link", "on": ["page"], "min": `
+      + min
+      + "}}}",
+  )
+}
+
+test "a pure blue stays pure when it's darkened, by a suggestion or a repair" {
+  (link, page, min, darker) = each(
+    ("#0000ee", "#ddd", "7", "#0000eb"),
+    ("#0000ff", "#f4ecd8", "7.5", "#0000f9"),
+    ("#000080", "#888", "4.6", "#00007b"),
+  )
+
+  scenes.with_server(() => {
+    dee = scenes.log_in("dee")
+    id = draft(dee, link_on_page(link, page, min))
+    report = dee.get("/drafts/{id}/report")
+    to = report.text_at("failures.0.suggestions.0.to")
+
+    // The shades are a little further apart than the blues, so this one may be the next.
+    expect to == darker or (darker == "#0000eb" and to == "#0000ea")
+    if page == "#ddd" {
+      expect report.text_at("failures.0.suggestions.1.to") == "#dfdfdf"
+    }
+
+    expect post(dee, id, based_on: 0, adjust: ["base/link"]).status() == 200
+    expect dee.get("/drafts/{id}").text_at("change.themes.base.colors.link") == to
+  })
+}
