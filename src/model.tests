@@ -353,3 +353,20 @@ fn oklab(paint: Paint) -> List<F64> {
 
   times(to_lab, times(to_cones, linear(paint)).map(it => it.cbrt()))
 }
+
+// Whether a screen has the light for this color in Oklab. The matrices are from the same article.
+pub fn is_on_screen(lab: [F64; 3]) -> Bool {
+  times(cones_to_light, times(lab_to_cones, lab).map(it => it * it * it)).all(it => 0.0 <= it <= 1.0)
+}
+
+const lab_to_cones: Matrix = [
+  [1.0, 0.3963377774, 0.2158037573],
+  [1.0, -0.1055613458, -0.0638541728],
+  [1.0, -0.0894841775, -1.2914855480],
+]
+
+const cones_to_light: Matrix = [
+  [4.0767416621, -3.3077115913, 0.2309699292],
+  [-1.2684380046, 2.6097574011, -0.3413193965],
+  [-0.0041960863, -0.7034186147, 1.7076147010],
+]

@@ -1,3 +1,4 @@
+import ./model
 import ./samples { hex }
 
 test "a gray's shades are grays, and its neighbors come first" {
@@ -23,4 +24,45 @@ test "a vivid color's shades keep its hue" {
     if lightness < 0.25 or shade_a.hypot(shade_b) < 0.03 { continue }
     expect (shade_b.atan2(shade_a) - b.atan2(a)).abs().to_degrees() < 3.0
   }
+}
+
+// A chroma that a screen is sure to show at this lightness and the color's hue, up to the color's
+// own.
+fn chroma_on_screen(color: Color, lightness: F64) -> F64 {
+  (own_lightness, a, b) = vision.oklab(color)
+
+  // Dimming a color keeps its hue, and scales its chroma with its lightness.
+  var kept = if lightness <= own_lightness { lightness / own_lightness } else { 0.0 }
+  for step in 0..=200 {
+    part = F64(step) / 200.0
+    if model.is_on_screen([lightness, a * part, b * part]) { kept = max(kept, part) }
+  }
+
+  kept * a.hypot(b)
+}
+
+// Rounding to whole values moves a lightness or a chroma by up to this much, except near black.
+const rounding = 0.004
+
+fn expect_vivid_shades(color: Color) {
+  (_, a, b) = vision.oklab(color)
+  for shade in of(color) {
+    (lightness, shade_a, shade_b) = vision.oklab(shade)
+    if lightness < 0.25 { continue }
+    wanted = min(
+      chroma_on_screen(color, lightness - rounding),
+      chroma_on_screen(color, lightness + rounding),
+    )
+
+    expect wanted - rounding <= shade_a.hypot(shade_b) <= a.hypot(b) + rounding
+  }
+}
+
+test "a shade is as vivid as its color, or else as a screen can show" (color: Color) {
+  expect_vivid_shades(color)
+}
+
+test "that holds at the corners and edges of a screen's range too" {
+  levels: List<u8> = [0, 16, 128, 255]
+  expect_vivid_shades(Color { red: each(levels), green: each(levels), blue: each(levels) })
 }
