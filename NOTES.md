@@ -26,6 +26,7 @@
 13. Every theme that would get a suggestion's `to`, as its own or by inheritance, has its `from` there
     in the draft.
 14. A removed designer can do nothing more, and only a later designer can remove one.
+15. A shade loses vividness only where a screen can't show it.
 
 ## Other rules
 - A server holds one family. Nobody signs up: the designer invites contributors, and apps need no
@@ -61,9 +62,11 @@
 - A report's `lifted_checks` lists the checks that a theme would no longer be held to. A new parent
   may lift one, even in a contributor's draft, and that doesn't stop a release.
 - A report counts every failure, and describes the first 100.
-- A suggestion keeps a color's hue and opacity, and loses vividness only where a screen can't show
-  it. It's for the theme that fails, where it replaces any formula, or for the place where the
-  color's value is written. Each is checked alone, so ask for a new report after applying one.
+- A shade, in a suggestion or a repair, keeps a color's hue and opacity. It's as vivid as the color,
+  or else as the most vivid that a screen shows at that hue and lightness. To stay vivid, a blue's hue
+  may be off by a sixth of a degree before it's rounded.
+- A suggestion is for the theme that fails, where it replaces any formula if rule 13 allows, or for a
+  place where a value is written. Each is checked alone, so ask for a new report after applying one.
 - Colors that refer to a suggested one, or blend it, follow it, even in other themes.
 - A suggestion adjusts one of the two colors that the check compares, or a layer that shows through.
   After those come the places with a plain `#` value that they're made from, by any references and

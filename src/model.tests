@@ -356,7 +356,8 @@ fn oklab(paint: Paint) -> List<F64> {
 
 // Whether a screen has the light for this color in Oklab. The matrices are from the same article.
 pub fn is_on_screen(lab: [F64; 3]) -> Bool {
-  times(cones_to_light, times(lab_to_cones, lab).map(it => it * it * it)).all(it => 0.0 <= it <= 1.0)
+  times(cones_to_light, times(lab_to_cones, lab).map(it => it * it * it))
+    .all(it => 0.0 <= it <= 1.0)
 }
 
 const lab_to_cones: Matrix = [

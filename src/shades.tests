@@ -66,3 +66,16 @@ test "that holds at the corners and edges of a screen's range too" {
   levels: List<u8> = [0, 16, 128, 255]
   expect_vivid_shades(Color { red: each(levels), green: each(levels), blue: each(levels) })
 }
+
+test "a pure blue's darker shades are pure, and its slightly lighter ones are no duller" {
+  color = Color { red: 0, green: 0, blue: u8(each(96..=255)) }
+  (lightness, a, b) = vision.oklab(color)
+  for shade in of(color) {
+    (shade_lightness, shade_a, shade_b) = vision.oklab(shade)
+    if shade_lightness < lightness {
+      expect (shade.red, shade.green) == (0, 0)
+    } else if shade.blue < 255 {
+      expect shade_a.hypot(shade_b) >= a.hypot(b) - rounding
+    }
+  }
+}
