@@ -271,3 +271,16 @@ test "what blends are made from gets only the effort that every failure's other 
     "t/muted t/page t/ink | t/muted | t/note t/page",
   ]
 }
+
+test "with no place to try, a search finishes without effort, but blends aren't traced endlessly" {
+  // The other theme makes its own color of every blend, and a value inside one isn't a place.
+  var design = one_theme(`{"c0": "fade(#888, 100%)", "ink": "c900", "page": "c900"}`, "4.5")
+  for at in 1..=900 {
+    design.themes["t"].colors["c{at}"] = Formula.read("c{at - 1}") else panic("it's a formula")
+  }
+
+  heir = `{"themes": {"u": {"parent": "t", "colors": {"c0": "#f00"}}}}`
+  review = Review.of(design.changed_by(json.decode<Change>(heir)))
+  advice = advise(review, List.filled(300, Trial { theme: "t", check: "body" }), effort: 0)
+  expect advice.first() == Advice {} and advice.last() == Advice { search_finished: false }
+}
