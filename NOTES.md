@@ -1,9 +1,11 @@
 # Notes
 
 ## Open questions about the spec
-- Should a restore go through if the old colors fail today's checks or visions? The ticket keeps
-  those and names no such refusal, but rule 1 forbids that release. For now rule 1 wins: the restore
-  gets 422, as a draft would, and the designer first has to release a change to the check or vision.
+- Should removing a designer end the invitations that they made? For now those codes still work, so
+  a thief who kept one could join as a contributor, unless the invited name is removed too.
+- How exact is "that hue" for a pure blue that has to be up to four points lighter? At exactly its hue,
+  a screen shows only a much duller blue there. For now it stays vivid, with its hue off by at most a
+  sixth of a degree, so #0000ff goes to #000dff and not to #0031e5.
 
 ## What must always hold
 1. Nothing is released while any theme fails a check that applies to it, with typical vision or any
@@ -63,8 +65,7 @@
   may lift one, even in a contributor's draft, and that doesn't stop a release.
 - A report counts every failure, and describes the first 100.
 - A shade, in a suggestion or a repair, keeps a color's hue and opacity. It's as vivid as the color,
-  or else as the most vivid that a screen shows at that hue and lightness. To stay vivid, a blue's hue
-  may be off by a sixth of a degree before it's rounded.
+  or else as the most vivid that a screen shows at that hue and lightness.
 - A suggestion is for the theme that fails, where it replaces any formula if rule 13 allows, or for a
   place where a value is written. Each is checked alone, so ask for a new report after applying one.
 - Colors that refer to a suggested one, or blend it, follow it, even in other themes.

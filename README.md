@@ -51,7 +51,10 @@ Among its numbers, that report says:
 >
 > Darken accent in base by 2.52 points, from #2464c8 to #1c5cc0.
 
-Each suggestion has a `change`, to merge into the draft's own, theme by theme and color by color.
+Each suggestion has a `change`, to merge into the draft's own, theme by theme and color by color. It
+adjusts a color that the check compares, a layer that shows through, or a plain color that one of
+those is made from. Colors that refer to the adjusted one, or blend it, follow. A suggestion is left
+out if a theme that would inherit its `to` doesn't have its `from`.
 
 The names of colors are approximate, so a brown may be called "dark red". On Oklab's scale of 100, a
 color whose lightness is at least 94 is named by its hue if its chroma is at least 1. Any other needs
@@ -61,6 +64,9 @@ A report also names what apps would gain or lose, which shows up a slip such as 
 `added_themes` and `removed_themes` list the themes. For those that stay, `added_colors` and
 `removed_colors` give the names that each table gains or loses, inherited ones included, as in
 `{"base": ["badge"]}`. A theme with no such names is left out. None of this stops a release.
+
+**An old draft can undo a newer check, unreported.** A draft applies to the latest release, so a check
+that it sets replaces one that has been tightened since. Compare it with `GET /design` first.
 
 ## Repair a whole draft
 
@@ -90,6 +96,9 @@ Colors that refer to it or blend it follow. By default, those that the draft set
 the places instead, add `?adjust=base/accent,base/page`, or post `adjust` as a list. An empty one
 lets nothing move, and a name that can't move gets 422 `not_adjustable`. A GET's address and headers
 have 32 KiB in all, and a POST's body 2 MiB.
+
+**A repair may turn a light page dark,** if that's the least total. To keep a page as it is, pass an
+`adjust` that leaves it out.
 
 `search_finished` is true only if no repair has a smaller total or, when none is found, none exists.
 The search has a fixed effort, which takes up to about five seconds, even at every limit.
@@ -128,6 +137,31 @@ The old colors have to pass today's checks, with today's visions, or nothing is 
 - If one is for a theme that would go, you get 422 `unknown_reference`.
 
 To go back anyway, first release a draft that loosens or removes that check or vision.
+
+**A restore can lift a check from a theme, unreported.** It brings back the old parents, so a theme may
+no longer descend from the one that a check is for.
+
+## If a designer's password is lost or stolen
+
+Stop the server, and start it on the same data with a name that no account has had:
+
+    DESIGNER_NAME=eve DESIGNER_PASSWORD='another long password' tmp/main
+
+That adds a designer, and removes nobody. A name that's taken, or that an earlier designer had, only
+logs a warning, and no password is reset. Then sign in, and remove the old account:
+
+```sh
+token=$(curl -s $url/login --json '{"name": "eve", "password": "another long password"}' | field token)
+api /people                      # Find dee's id.
+api /people/THAT_ID -X DELETE
+```
+
+Their tokens and password stop working, even after a start with their name. Their drafts stay, and
+their releases keep their author. A designer can remove any whose account was made before their own,
+and gets 403 `outranked` for themselves or a later one.
+
+After a theft, also remove anyone in `/people` whom you don't know, even if they haven't joined, since
+the thief's invitations still work. Then look over the recent releases, checks and drafts.
 
 ## Themes and checks
 
@@ -175,7 +209,7 @@ Here a and b take one of the first three forms. To nest formulas, give the inner
 | `POST /releases` | Designer | Takes a report's `reviewed`, and releases that draft |
 | `POST /releases/:number/restore` | Designer | Takes `based_on`, and releases those themes again |
 | `POST /people` | Designer | Invites a contributor by `name`, and gives the `code` |
-| `GET /people`, `DELETE /people/:id` | Designer | Lists people, or removes one |
+| `GET /people`, `DELETE /people/:id` | Designer | Lists people, or removes a contributor or an earlier designer |
 
 Only the designer puts checks or visions in a draft. A contributor who then edits it sends them back
 with the same values, nulls included, and gets 403 `designer_only` for adding, altering or dropping
@@ -210,6 +244,8 @@ make all of its checks.
   a theme really fails there.
 - However it's narrowed, a report names exactly the themes that apps would gain or lose, and the
   colors that they'd gain or lose in the themes that stay.
+- Every theme that would get a suggestion's `to`, as its own or by inheritance, has its `from` there
+  in the draft.
 - A repair adjusts only plain values, at places that were named or else that the draft sets. Merging
   it gives those places the colors that it shows, and leaves every other color's definition, and
   every parent, check and vision, as the draft had it. One that isn't found has no adjustments.
@@ -254,15 +290,18 @@ make all of its checks.
 - That a report counts and describes the failures that it should, and the rest of it: its words and
   numbers, `changed_themes`, `lifted_checks` and the order of its names.
 - That merging a suggestion into its draft has the effect that was checked, that one is found for
-  each plain color that could mend the check, and its direction and points. Also that it's the
-  nearest of the shades that are tried, and that those keep the color's hue and opacity.
+  each place that could mend the check, their order, and a suggestion's direction and points. Also
+  that it's the nearest of the shades that are tried, how a report shares its effort, and
+  `search_finished`.
+- That shades keep a color's hue and opacity, and as much of its vividness as a screen can show.
 - The search for a repair: that it finds one, that its colors are shades, that its total is the
   least, `search_finished` and its limits. Drawn families are compared with trying every combination
   of a few shades. The order and wording of the adjustments are only tested too, and so is that the
   POST saves what the GET shows, or gives the right refusal.
 - That a draft with a loop or an unknown reference can't be saved. That a check for an unknown theme
   is refused, and so is a family that's over a limit.
-- Signing in, and that only the designer invites or removes people.
+- Signing in, and that only the designer invites or removes people. That only a later designer
+  removes one, and that a removed one can do nothing more.
 - That a release is whole and is kept, through races, crashes and disk faults.
 - That drafts and releases are still saved and read once they come to more than the server's memory.
 - One family at every limit in NOTES.md. A release or a restore of it takes under a second, and a
