@@ -1,12 +1,5 @@
 # Notes
 
-## Open questions about the spec
-- Should removing a designer end the invitations that they made? For now those codes still work, so
-  a thief who kept one could join as a contributor, unless the invited name is removed too.
-- How exact is "that hue" for a pure blue that has to be up to four points lighter? At exactly its hue,
-  a screen shows only a much duller blue there. For now it stays vivid, with its hue off by at most a
-  sixth of a degree, so #0000ff goes to #000dff and not to #0031e5.
-
 ## What must always hold
 1. Nothing is released while any theme fails a check that applies to it, with typical vision or any
    simulated one. A check that can't be measured has failed.
@@ -65,7 +58,8 @@
   may lift one, even in a contributor's draft, and that doesn't stop a release.
 - A report counts every failure, and describes the first 100.
 - A shade, in a suggestion or a repair, keeps a color's hue and opacity. It's as vivid as the color,
-  or else as the most vivid that a screen shows at that hue and lightness.
+  or else as the most vivid that a screen shows at that hue and lightness. A pure blue that's up to
+  four points lighter stays vivid, though its hue moves by up to a sixth of a degree.
 - A suggestion is for the theme that fails, where it replaces any formula if rule 13 allows, or for a
   place where a value is written. Each is checked alone, so ask for a new report after applying one.
 - Colors that refer to a suggested one, or blend it, follow it, even in other themes.
@@ -92,6 +86,7 @@
 - A restore brings back the old parents, which may lift a check from a theme. That doesn't stop it.
 - An invitation's code lasts a week. For a contributor's lost code or password, the designer removes
   them and invites them again.
+- A removed designer's unused invitations still work, until the invited name is removed.
 - A removed contributor's or designer's drafts stay, for a designer to release or discard, and their
   releases keep their author.
 - Designers whose accounts were made by a build that couldn't remove one count as equally old, so none
