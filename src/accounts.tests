@@ -8,10 +8,14 @@ import ./scenes { with_server }
 
 with scenarios
 
+fn people_seen_by(designer: TestClient) -> List<Person> {
+  json.decode<People>(designer.get("/people").body).people
+}
+
 test "an invitation works once, and makes a contributor" {
   with_server(() => {
     dee = scenes.log_in("dee")
-    code = dee.post("/people", `{"name": "ann"}`).text_at("code")
+    code = scenes.invite(dee, "ann")
     expect anonymous().post("/join", scenes.joining("a guess", "ann")).status() == 403
     expect anonymous().post("/join", scenes.joining(code, "ann")).status() == 204
     expect anonymous().post("/join", scenes.joining(code, "eve")).status() == 403
@@ -27,7 +31,7 @@ test "the designer can remove a contributor, but not themselves" {
   with_server(() => {
     dee = scenes.log_in("dee")
     ann = scenes.contributor(dee, "ann")
-    people = json.decode<People>(dee.get("/people").body).people
+    people = people_seen_by(dee)
     for it in people { expect ann.delete("/people/{it.id}").status() == 403 }
     for it in people {
       expect dee.delete("/people/{it.id}").status() == if it.is_designer { 403 } else { 204 }
@@ -51,8 +55,7 @@ fn start_with_designer(name: Str) {
 }
 
 fn id_of(designer: TestClient, name: Str) -> Text {
-  people = json.decode<People>(designer.get("/people").body).people
-  people.first_where(it => it.name == name)?.id else panic("they have an account")
+  people_seen_by(designer).first_where(it => it.name == name)?.id else panic("they have an account")
 }
 
 fn expect_outranked(reply: Reply) {
@@ -82,6 +85,50 @@ test "a later designer shuts out an earlier one, whose drafts and releases stay"
     start_with_designer(each("eve", "dee"))
     expect_shut_out(dee, "dee")
     expect eve.get("/people").int_at("people.size") == 2
+  })
+}
+
+test "a removed designer's invitation works until the invited name is removed" {
+  with_server(() => {
+    dee = scenes.log_in("dee")
+    (ann_code, bo_code) = (scenes.invite(dee, "ann"), scenes.invite(dee, "bo"))
+    start_with_designer("eve")
+    eve = scenes.log_in("eve")
+    for name in ["dee", "bo"] {
+      expect eve.delete("/people/{id_of(eve, name)}").status() == 204
+    }
+
+    expect anonymous().post("/join", scenes.joining(ann_code, "ann")).status() == 204
+    expect anonymous().post("/join", scenes.joining(bo_code, "bo")).status() == 403
+    expect people_seen_by(eve).map(it => (it.name, it.is_designer)).sorted()
+      == [("ann", false), ("eve", true)]
+  })
+}
+
+test "a start with a contributor's name neither promotes them nor resets their password" {
+  with_server(() => {
+    _ = scenes.contributor(scenes.log_in("dee"), "ann")
+    scenarios.start(["DESIGNER_NAME=ann", "DESIGNER_PASSWORD=another password"])
+    login = `{"name": "ann", "password": "another password"}`
+    expect anonymous().post("/login", login).status() == 401
+    expect scenes.log_in("ann").get("/people").status() == 403
+  })
+}
+
+test "a removed contributor's draft has no author, but their earlier release keeps its own" {
+  with_server(() => {
+    dee = scenes.log_in("dee")
+    ann = scenes.contributor(dee, "ann")
+    (first, second) = (scenes.draft(ann, `{}`), scenes.draft(ann, `{}`))
+    expect scenes.release(dee, first, 0).status() == 201
+    expect dee.delete("/people/{id_of(dee, "ann")}").status() == 204
+
+    kept = dee.get("/drafts/{second}")
+    expect kept.status() == 200 and not kept.body.contains("author")
+    expect scenes.release(dee, second, 1).status() == 201
+    listed = dee.get("/releases")
+    expect not listed.json_at("releases.0").contains("author")
+    expect listed.text_at("releases.1.author") == "ann"
   })
 }
 

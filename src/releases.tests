@@ -90,6 +90,39 @@ test "a removed theme is still in the releases that had it" {
   })
 }
 
+test "releases are listed a page at a time, with the latest first" {
+  with_family(dee => {
+    for based_on in 1..=2 {
+      expect scenes.release(dee, draft(dee, `{}`), based_on).status() == 201
+    }
+
+    first = dee.get("/releases?limit=2")
+    expect json.decode<Releases>(first.body).releases.map(it => it.release) == [3, 2]
+    last = dee.get("/releases?limit=2&from={first.text_at("next")}")
+    expect json.decode<Releases>(last.body).releases.map(it => it.release) == [1]
+    expect not last.body.contains("next")
+    expect [0, 200, 201].map(limit => dee.get("/releases?limit={limit}").status())
+      == [400, 200, 400]
+  })
+}
+
+fn holding_body_to(min: Str) -> Text {
+  `{"checks": {"body": {"kind": "contrast", "text": "ink", "on": ["page"], "min": ` + min + "}}}"
+}
+
+test "an old draft undoes a check that was tightened since, and its report doesn't say so" {
+  colors = `{"themes": {"base": {"colors": {"ink": "#222", "page": "#fff"}}}}`
+  with_release(samples.merged(colors, holding_body_to("3")), dee => {
+    older = draft(dee, holding_body_to("4.5"))
+    expect scenes.release(dee, draft(dee, holding_body_to("7")), 1).status() == 201
+
+    report = dee.get("/drafts/{older}/report")
+    expect report.json_at("passes") == "true" and report.json_at("lifted_checks") == "[]"
+    expect scenes.release(dee, older, 2).status() == 201
+    expect dee.get("/design").json_at("design.checks.body.min") == "4.50"
+  })
+}
+
 // Starts with the brand family as release 1, and this change of the designer's as release 2.
 fn with_second_release(change_json: Str, scene: fn(TestClient)) {
   with_release(brand_json, dee => {

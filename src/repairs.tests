@@ -21,6 +21,10 @@ fn moves(reply: Reply) -> List<Text> {
     + summary.adjustments.map(it => "{it.theme}/{it.color} {it.to} {it.lightness}")
 }
 
+fn messages(reply: Reply) -> List<Text> {
+  json.decode<Summary>(reply.body).adjustments.map(it => it.message)
+}
+
 fn expect_none_exists(reply: Reply) {
   expect reply.body.ends_with(`"found":false,"adjustments":[],"total":0.00,"search_finished":true}`)
 }
@@ -220,18 +224,16 @@ test "whatever fails, a repair that's retried under its key is saved once" {
   })
 }
 
-// A first draft, whose one theme holds its link on its page to `min`.
-fn link_on_page(link: Str, page: Str, min: Str) -> Text {
+// A first draft, whose one theme holds its ink on its page to `min`.
+fn ink_on_page(ink: Str, page: Str, min: Str) -> Text {
   samples.merged(
-    in_base(json.object().put("link", link).put("page", page).finish()),
-    `{"checks": {"links": {"kind": "contrast", "text": "link", "on": ["page"], "min": `
-      + min
-      + "}}}",
+    in_base(json.object().put("ink", ink).put("page", page).finish()),
+    `{"checks": {"body": {"kind": "contrast", "text": "ink", "on": ["page"], "min": ` + min + "}}}",
   )
 }
 
 test "a pure blue stays pure when it's darkened, by a suggestion or a repair" {
-  (link, page, min, darker) = each(
+  (ink, page, min, darker) = each(
     ("#0000ee", "#ddd", "7", "#0000eb"),
     ("#0000ff", "#f4ecd8", "7.5", "#0000f9"),
     ("#000080", "#888", "4.6", "#00007b"),
@@ -239,7 +241,7 @@ test "a pure blue stays pure when it's darkened, by a suggestion or a repair" {
 
   scenes.with_server(() => {
     dee = scenes.log_in("dee")
-    id = draft(dee, link_on_page(link, page, min))
+    id = draft(dee, ink_on_page(ink, page, min))
     report = dee.get("/drafts/{id}/report")
     to = report.text_at("failures.0.suggestions.0.to")
 
@@ -249,7 +251,28 @@ test "a pure blue stays pure when it's darkened, by a suggestion or a repair" {
       expect report.text_at("failures.0.suggestions.1.to") == "#dfdfdf"
     }
 
-    expect post(dee, id, based_on: 0, adjust: ["base/link"]).status() == 200
-    expect dee.get("/drafts/{id}").text_at("change.themes.base.colors.link") == to
+    expect post(dee, id, based_on: 0, adjust: ["base/ink"]).status() == 200
+    expect dee.get("/drafts/{id}").text_at("change.themes.base.colors.ink") == to
+  })
+}
+
+test "a light page is turned dark if it's the only place that may move" {
+  scenes.with_server(() => {
+    dee = scenes.log_in("dee")
+    id = draft(dee, ink_on_page("#777", "#fff", "4.5"))
+    expect messages(dee.get("/drafts/{id}/repair"))
+      == ["Darken ink in base by 0.34 points, from #777777 to #767676."]
+    expect messages(dee.get("/drafts/{id}/repair?adjust=base/page"))
+      == ["Darken page in base by 87.79 points, from #ffffff to #060606."]
+  })
+}
+
+test "a slightly lighter pure blue stays vivid, in a suggestion or a repair" {
+  scenes.with_server(() => {
+    dee = scenes.log_in("dee")
+    id = draft(dee, ink_on_page("#0000ff", "#000", "2.5"))
+    lighter = "Lighten ink in base by 0.43 points, from #0000ff to #000dff."
+    expect dee.get("/drafts/{id}/report").text_at("failures.0.suggestions.0.message") == lighter
+    expect messages(dee.get("/drafts/{id}/repair")) == [lighter]
   })
 }

@@ -125,6 +125,29 @@ test "a check that's narrowed is lifted from the themes that it no longer covers
   })
 }
 
+test "a report counts every failure, and describes the first 100 of those it's narrowed to" {
+  var themes = json.object(), checks = json.object()
+  for name in ["a", "b", "c"] {
+    colors = json.object().put("ink", "#777").put("page", "#fff")
+    themes = themes.object(name, json.object().object("colors", colors))
+  }
+
+  for number in 0..40 {
+    body = json.object().put("kind", "contrast").put("text", "ink").put("on", ["page"])
+    checks = checks.object("body{number}", body.put("min", 4.5))
+  }
+
+  change = json.object().object("themes", themes).object("checks", checks).finish()
+  with_server(() => {
+    dee = log_in("dee")
+    id = draft(dee, change)
+    for (query, described) in [("", 100), ("theme=c", 40)] {
+      report = dee.get("/drafts/{id}/report?{query}")
+      expect report.int_at("failure_count") == 120 and report.int_at("failures.size") == described
+    }
+  })
+}
+
 // The messages of the suggestions for a report's one failure, whose search has finished.
 fn suggested(report: Reply) -> List<Text> {
   expect report.int_at("failure_count") == 1

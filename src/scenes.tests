@@ -19,9 +19,13 @@ pub fn joining(code: Str, name: Str) -> Text {
   json.object().put("code", code).put("password", "{name} password").finish()
 }
 
+// Returns the invitation's code.
+pub fn invite(designer: TestClient, name: Str) -> Text {
+  designer.post("/people", json.object().put("name", name).finish()).text_at("code")
+}
+
 pub fn contributor(designer: TestClient, name: Str) -> TestClient {
-  code = designer.post("/people", json.object().put("name", name).finish()).text_at("code")
-  expect anonymous().post("/join", joining(code, name)).status() == 204
+  expect anonymous().post("/join", joining(invite(designer, name), name)).status() == 204
   log_in(name)
 }
 
