@@ -4,6 +4,7 @@
 // and the whole family has been reviewed with it, just as it would be for a release.
 import json { Json }
 import ./adjustable { is_asked_for, plain_value }
+import ./adjustment { Adjustment }
 import ./color { Color }
 import ./design { Change, Design, written }
 import ./family { Place, Themes }
@@ -11,19 +12,6 @@ import ./formula { Formula }
 import ./name { Name }
 import ./review { Review }
 import ./search
-import ./suggestion
-import ./vision { Score }
-
-pub data Adjustment is Json {
-  theme: Text,
-  color: Text,
-  from: Color,
-  to: Color,
-  lightness: Score,
-  message: Text,
-}
-
-fn Adjustment.place(self) -> Place { Place { theme: @theme, color: @color } }
 
 pub data Repair { found: Bool, adjustments: List<Adjustment> = [], search_finished: Bool }
 
@@ -114,18 +102,7 @@ fn adjustments_to(themes: Themes, places: [Place], colors: [Color]) -> List<Adju
   var adjustments = List<Adjustment>()
   for at, place in places {
     from = plain_value(themes, place) else panic("the place is adjustable")
-    to = colors[at]
-    if to == from { continue }
-
-    worded = suggestion.suggestion(place, from, to, Change.setting(place, to))
-    adjustments.push(Adjustment {
-      theme: place.theme,
-      color: place.color,
-      from,
-      to,
-      lightness: worded.lightness,
-      message: worded.message,
-    })
+    if colors[at] != from { adjustments.push(Adjustment.of(place, from, colors[at])) }
   }
 
   adjustments

@@ -5,6 +5,7 @@ import ./model { Model }
 import ./samples { design_of, hex }
 import ./scenes { setting }
 import ./shades
+import ./vision { Score }
 
 fn repair_of(draft: Str, named: List<Text>?) -> Repair? {
   Repair.of(design_of(drawn.first_change), json.decode<Change>(draft), named) catch Flaw(_) {

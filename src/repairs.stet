@@ -5,9 +5,10 @@ import server/http { Request, Response, SignedIn }
 import server/verbs { Verbs }
 import ./access
 import ./adjustable { NotAdjustable }
+import ./adjustment { Adjustment }
 import ./family { Flaw }
 import ./refusal
-import ./repair { Adjustment, Repair, merged }
+import ./repair { Repair, merged }
 import ./state { database, Draft, Reviewed, Revision, State }
 import ./vision { Score }
 

@@ -3,6 +3,7 @@
 // A quick search proposes a color that's already in whole values. It's only suggested after the
 // whole family has been reviewed with it, just as a draft that made the change would be.
 import json { Json }
+import ./adjustment { Adjustment, says }
 import ./color { Color, ColorTable }
 import ./design { Change }
 import ./family { Family, Place, Resolver }
@@ -81,7 +82,7 @@ spec fn is_about(review: Review, place: Place, it: Suggestion) -> Bool {
     and table.get(place.color) == it.from
     and review.family.replaces_only(review.tables, place, it.from)
     and sets_only(it.change, place, it.to)
-    and says(it, place)
+    and says(it.message, place, it.lightness, it.from, it.to)
 }
 
 spec fn sets_only(change: Change, place: Place, color: Color) -> Bool {
@@ -93,11 +94,6 @@ spec fn sets_only(change: Change, place: Place, color: Color) -> Bool {
     and theme.colors.size == 1
     and theme.colors.get(place.color) is some(some(:plain(:literal(written))))
     and written == color
-}
-
-spec fn says(it: Suggestion, place: Place) -> Bool {
-  what = "{place.color} in {place.theme} by {it.lightness.abs()} points, from {it.from} to {it.to}."
-  it.message == "Lighten {what}" or it.message == "Darken {what}"
 }
 
 // With this change, the trial passes, and so does every other that passed before.
@@ -169,10 +165,13 @@ fn search(review: Review, trial: Trial, place: Place, edit effort: Int) -> Outco
     change = Change.setting(place, to)
     effort -= color_count(review)
       + review.tables.size * review.design.checks.size * vision_count(review)
-    match spoiler(review, trial, change) {
-      some(other) => watched.push(other)
-      none => return :found(suggestion(place, from, to, change))
+    if spoiler(review, trial, change) is some(other) {
+      watched.push(other)
+      continue
     }
+
+    Adjustment { message, lightness, .. } = Adjustment.of(place, from, to)
+    return :found(Suggestion { message, from, to, lightness, change })
   }
 
   :no_shade_works
@@ -215,14 +214,3 @@ fn spoiler(review: Review, trial: Trial, change: Change) -> Trial? {
 fn color_count(review: Review) -> Int { review.tables.map((_, table) => table.size).sum() }
 
 fn vision_count(review: Review) -> Int { review.design.visions.size + 1 }
-
-pub fn suggestion(place: Place, from: Color, to: Color, take change: Change) -> Suggestion {
-  claim says(result, place)
-  claim result.from == from and result.to == to and identical(result.change, old change)
-
-  lightness = shades.points_between(from, to)
-  direction = if vision.oklab(to).0 > vision.oklab(from).0 { "Lighten" } else { "Darken" }
-  message =
-    "{direction} {place.color} in {place.theme} by {lightness.abs()} points, from {from} to {to}."
-  Suggestion { message, from, to, lightness, change }
-}
