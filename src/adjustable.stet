@@ -13,8 +13,8 @@ pub fn plain_value(themes: Themes, place: Place) -> Color? {
   color
 }
 
-// The places that are named, or else the adjustable ones that the draft sets. Each is listed once,
-// in ASCII order of theme and then color. `review` has the draft applied.
+// The places that are named, or else the adjustable ones that the draft sets. They're sorted, and
+// each is listed once. `review` has the draft applied.
 pub fn places(review: Review, draft: Change, named: List<Text>?) -> List<Place> {
   claim if succeeds {
     every place in result { is_asked_for(draft, named, place) }
@@ -25,7 +25,7 @@ pub fn places(review: Review, draft: Change, named: List<Text>?) -> List<Place> 
     none => set_by(draft).filter(place => plain_value(review.design.themes, place) is not none)
   }
 
-  found.sorted_by(place => (place.theme[..], place.color[..]))
+  found.sorted()
 }
 
 pub spec fn is_asked_for(draft: Change, named: List<Text>?, place: Place) -> Bool {

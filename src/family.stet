@@ -16,6 +16,9 @@ pub type Tables = Map<Text, ColorTable>
 // One color of one theme, which may define it or inherit it.
 pub data Place { theme: Text, color: Text }
 
+// Wherever places are sorted, it's in ASCII order of theme and then color.
+pub Place is Ordered
+
 pub Place is Shown {
   fn text(self) -> Text { "{@theme}/{@color}" }
 }

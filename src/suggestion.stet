@@ -9,6 +9,7 @@ import ./design { Change }
 import ./family { Family, Place, Resolver }
 import ./review { Review, Trial }
 import ./shades
+import ./suggestion_places
 import ./vision { Score }
 
 // `change` is to be merged into the draft. `lightness` is in points, of 100 from black to white.
@@ -33,14 +34,13 @@ pub fn advise(review: Review, trials: [Trial], effort: Int) -> List<Advice> {
 
   var advice = List.filled(trials.size, Advice {}), left = effort, tracing_left = tracing_effort
   for at, trial in trials {
-    places = direct_places(review.family, shown_places(review, trial))
-    advice[at].try_places(review, trial, places, edit left)
+    advice[at].try_places(review, trial, suggestion_places.direct(review, trial), edit left)
   }
 
   // These come last, so that they never take the effort that a direct place needs.
   for at, trial in trials {
     if not advice[at].search_finished { continue }
-    match blended_places(review.family, shown_places(review, trial), edit tracing_left) {
+    match suggestion_places.blended(review, trial, edit tracing_left) {
       some(places) => advice[at].try_places(review, trial, places, edit left)
       none => advice[at].search_finished = false
     }
@@ -54,6 +54,7 @@ fn Advice.try_places(edit self, review: Review, trial: Trial, places: [Place], e
   claim every it in @suggestions { is_sound(review, trial, it) }
 
   for place in places {
+    if not suggestion_places.may_set(review, place) { continue }
     match search(review, trial, place, edit effort) {
       :found(suggestion) => @suggestions.push(suggestion)
       :no_shade_works => {}
@@ -103,53 +104,12 @@ spec fn mends(review: Review, trial: Trial, change: Change) -> Bool {
     and every other in after.failed { review.failed.has(other) }
 }
 
-// The colors that a trial compares, and the layers that show through. There are none unless it can
-// be measured.
-fn shown_places(review: Review, trial: Trial) -> List<Place> {
-  wanted = review.design.checks[trial.check]
-  table = review.tables[trial.theme]
-  if wanted.sample(table) is not :pair(_, _) { return [] }
-  wanted.visible_colors(table).map(color => Place { theme: trial.theme, color })
-}
-
-// Each color may be adjusted where it's written, for all that use it, or in the theme that fails.
-fn direct_places(family: Family, shown: [Place]) -> List<Place> {
-  var places = List<Place>()
-  for own in shown {
-    if family.source(own) is some(source) { places.push_unique(source) }
-    places.push_unique(own)
-  }
-
-  places
-}
-
-// Where the other plain values are written that these colors are made from, in ASCII order of theme
-// and then color. Returns none if there's no effort left to find them.
-fn blended_places(family: Family, shown: [Place], edit effort: Int) -> List<Place>? {
-  if effort <= 0 and not shown.is_empty() { return none }
-  formulas = family.formulas_for(shown)
-  effort -= formulas.size
-
-  sources = formulas.filter_map(((place, formula)) => {
-    if formula is :plain(:literal(_)) { family.source(place) } else { none }
-  })
-
-  Set.of(sources)
-    .difference(Set.of(direct_places(family, shown)))
-    .keys()
-    .sorted_by(place => (place.theme[..], place.color[..]))
-}
-
 type Outcome = found(Suggestion) | no_shade_works | out_of_effort
 
 fn search(review: Review, trial: Trial, place: Place, edit effort: Int) -> Outcome {
-  claim if result is :found(it) {
+  claim if result is :found(it) and suggestion_places.may_set(review, place) {
     mends(review, trial, it.change) and is_about(review, place, it)
   }
-
-  // Another theme may make its own color of the formula that a shade would replace.
-  from = review.tables[place.theme][place.color]
-  if not review.family.heirs_all_have(review.tables, place, from) { return :no_shade_works }
 
   if effort <= 0 { return :out_of_effort }
   effort -= color_count(review)  // for the copy
@@ -157,6 +117,7 @@ fn search(review: Review, trial: Trial, place: Place, edit effort: Int) -> Outco
 
   // A trial that one shade broke is likely to stop the next ones too, so it's watched from then on.
   var watched: List<Trial> = [trial]
+  from = review.tables[place.theme][place.color]
   for to in shades.of(from) {
     if effort <= 0 { return :out_of_effort }
     family.set_color(place, to)
