@@ -2,12 +2,13 @@
 import format
 import json { Json }
 import server/http
+import ./advice { Advice, advise }
 import ./color { ColorTable }
 import ./explanation { Explanation }
 import ./family { Tables }
 import ./review { Review, Trial }
 import ./state { Reviewed, State }
-import ./suggestion { Advice, is_sound }
+import ./suggestion { is_sound }
 
 pub data Failure is Json {
   theme: Text,
@@ -70,7 +71,7 @@ pub fn Report.of(
   })
 
   described = focused.first_items(max_described)
-  advice = suggestion.advise(review, described, search_effort)
+  advice = advise(review, described, search_effort)
   released = state.latest_tables()
   Report {
     reviewed,

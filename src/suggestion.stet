@@ -1,4 +1,4 @@
-// Looks for the smallest change of lightness that mends a failed check.
+// Looks for the smallest change of lightness at one place that mends a failed check.
 //
 // A quick search proposes a color that's already in whole values. It's only suggested after the
 // whole family has been reviewed with it, just as a draft that made the change would be.
@@ -9,10 +9,10 @@ import ./design { Change }
 import ./family { Family, Place, Resolver }
 import ./review { Review, Trial }
 import ./shades
-import ./suggestion_places
+import ./suggestion_places { may_set }
 import ./vision { Score }
 
-// `change` is to be merged into the draft. `lightness` is in points, of 100 from black to white.
+// `change` is to be merged into the draft. The other fields are those of its Adjustment.
 pub data Suggestion is Json {
   message: Text,
   from: Color,
@@ -21,93 +21,11 @@ pub data Suggestion is Json {
   change: Change,
 }
 
-// A search isn't finished if it ran out of effort, and may then have missed some suggestions.
-pub data Advice is Json { suggestions: List<Suggestion> = [], search_finished: Bool = true }
+pub type Outcome = found(Suggestion) | no_shade_works | out_of_effort
 
-// Following blends back has an allowance of its own, in colors resolved. So a failure with no place
-// left to try is still known to be finished when others have used up the effort.
-const tracing_effort = 200_000
-
-// Gives each trial its advice. They share the `effort`, in colors resolved and pairs measured.
-pub fn advise(review: Review, trials: [Trial], effort: Int) -> List<Advice> {
-  claim are_sound(review, trials, result)
-
-  var advice = List.filled(trials.size, Advice {}), left = effort, tracing_left = tracing_effort
-  for at, trial in trials {
-    advice[at].try_places(review, trial, suggestion_places.direct(review, trial), edit left)
-  }
-
-  // These come last, so that they never take the effort that a direct place needs.
-  for at, trial in trials {
-    if not advice[at].search_finished { continue }
-    match suggestion_places.blended(review, trial, edit tracing_left) {
-      some(places) => advice[at].try_places(review, trial, places, edit left)
-      none => advice[at].search_finished = false
-    }
-  }
-
-  advice
-}
-
-fn Advice.try_places(edit self, review: Review, trial: Trial, places: [Place], edit effort: Int) {
-  proved require every it in @suggestions { is_sound(review, trial, it) }
-  claim every it in @suggestions { is_sound(review, trial, it) }
-
-  for place in places {
-    if not suggestion_places.may_set(review, place) { continue }
-    match search(review, trial, place, edit effort) {
-      :found(suggestion) => @suggestions.push(suggestion)
-      :no_shade_works => {}
-      :out_of_effort => {
-        @search_finished = false
-        return
-      }
-    }
-  }
-}
-
-spec fn are_sound(review: Review, trials: [Trial], advice: [Advice]) -> Bool {
-  advice.size == trials.size and every at, trial in trials {
-    every it in advice[at].suggestions { is_sound(review, trial, it) }
-  }
-}
-
-// It mends the trial whether a person copies its `change`, its `to` or its `message`, and in no
-// theme does it take the place of any color but its `from`.
-pub spec fn is_sound(review: Review, trial: Trial, it: Suggestion) -> Bool {
-  mends(review, trial, it.change) and any place: Place { is_about(review, place, it) }
-}
-
-spec fn is_about(review: Review, place: Place, it: Suggestion) -> Bool {
-  review.tables.get(place.theme) is some(table)
-    and table.get(place.color) == it.from
-    and review.family.replaces_only(review.tables, place, it.from)
-    and sets_only(it.change, place, it.to)
-    and says(it.message, place, it.lightness, it.from, it.to)
-}
-
-spec fn sets_only(change: Change, place: Place, color: Color) -> Bool {
-  change.visions.is_empty()
-    and change.checks.is_empty()
-    and change.themes.size == 1
-    and change.themes.get(place.theme) is some(some(theme))
-    and theme.parent is none
-    and theme.colors.size == 1
-    and theme.colors.get(place.color) is some(some(:plain(:literal(written))))
-    and written == color
-}
-
-// With this change, the trial passes, and so does every other that passed before.
-spec fn mends(review: Review, trial: Trial, change: Change) -> Bool {
-  Review.of(review.design.changed_by(change)) returns after
-    and not after.failed.has(trial)
-    and every other in after.failed { review.failed.has(other) }
-}
-
-type Outcome = found(Suggestion) | no_shade_works | out_of_effort
-
-fn search(review: Review, trial: Trial, place: Place, edit effort: Int) -> Outcome {
-  claim if result is :found(it) and suggestion_places.may_set(review, place) {
+// Tries the place's shades, with the nearest in lightness first.
+pub fn nearest_at(review: Review, trial: Trial, place: Place, edit effort: Int) -> Outcome {
+  claim if result is :found(it) and may_set(review, place) {
     mends(review, trial, it.change) and is_about(review, place, it)
   }
 
@@ -175,3 +93,35 @@ fn spoiler(review: Review, trial: Trial, change: Change) -> Trial? {
 fn color_count(review: Review) -> Int { review.tables.map((_, table) => table.size).sum() }
 
 fn vision_count(review: Review) -> Int { review.design.visions.size + 1 }
+
+// It mends the trial whether a person copies its `change`, its `to` or its `message`, and in no
+// theme does it take the place of any color but its `from`.
+pub spec fn is_sound(review: Review, trial: Trial, it: Suggestion) -> Bool {
+  mends(review, trial, it.change) and any place: Place { is_about(review, place, it) }
+}
+
+spec fn is_about(review: Review, place: Place, it: Suggestion) -> Bool {
+  review.tables.get(place.theme) is some(table)
+    and table.get(place.color) == it.from
+    and review.family.replaces_only(review.tables, place, it.from)
+    and sets_only(it.change, place, it.to)
+    and says(it.message, place, it.lightness, it.from, it.to)
+}
+
+spec fn sets_only(change: Change, place: Place, color: Color) -> Bool {
+  change.visions.is_empty()
+    and change.checks.is_empty()
+    and change.themes.size == 1
+    and change.themes.get(place.theme) is some(some(theme))
+    and theme.parent is none
+    and theme.colors.size == 1
+    and theme.colors.get(place.color) is some(some(:plain(:literal(written))))
+    and written == color
+}
+
+// With this change, the trial passes, and so does every other that passed before.
+spec fn mends(review: Review, trial: Trial, change: Change) -> Bool {
+  Review.of(review.design.changed_by(change)) returns after
+    and not after.failed.has(trial)
+    and every other in after.failed { review.failed.has(other) }
+}

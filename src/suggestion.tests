@@ -1,4 +1,5 @@
 import random
+import ./advice { Advice, advise }
 import ./design { Design }
 import ./drawn
 import ./formula { Formula }
@@ -106,7 +107,7 @@ test "the first shade that mends the family is the one suggested" (accent: Color
   })
 
   var effort = 1_000_000
-  match search(review, trial, place, edit effort) {
+  match nearest_at(review, trial, place, edit effort) {
     :found(it) => expect it.to == expected and it.change == Change.setting(place, it.to)
     :no_shade_works => expect expected is none
     :out_of_effort => panic("that's enough for a small family")
