@@ -11,14 +11,10 @@ import ./family { Place, Themes }
 import ./formula { Formula }
 import ./name { Name }
 import ./review { Review }
-import ./search
+import ./repair_costs
+import ./repair_search
 
 pub data Repair { found: Bool, adjustments: List<Adjustment> = [], search_finished: Bool }
-
-// A few seconds' work, in the units of costs.stet. Two places have some 230,000 pairs of shades,
-// and in five themes with 15 checks, up to 6,300 blends may follow each. This has to cover all of
-// those.
-const search_effort = 2_000_000_000
 
 // `named` lists the places that may move, in place of those that the draft sets.
 pub fn Repair.of(released: Design, draft: Change, named: List<Text>?) -> Repair {
@@ -39,7 +35,7 @@ pub fn Repair.of(released: Design, draft: Change, named: List<Text>?) -> Repair 
 
   review = Review.of(released.changed_by(draft))
   places = adjustable.places(review, draft, named)
-  outcome = search.least_moves(review, places, search_effort)
+  outcome = repair_search.least_moves(review, places, repair_costs.allowance)
   search_finished = outcome.is_finished
   colors = outcome.colors else return Repair { found: false, search_finished }
 

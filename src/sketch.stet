@@ -1,8 +1,9 @@
-// A family that's cut down to what some places can change, so that shades are quick to try.
+// A family that's cut down to what some places can change, so that a repair's search can try
+// their shades quickly.
 import ./blends { Blends, Paint, Slot }
 import ./checks { Check }
 import ./color { Color }
-import ./costs
+import ./repair_costs
 import ./family { Place, target }
 import ./formula { Formula, Operand }
 import ./review { Review, Trial, applies }
@@ -146,7 +147,7 @@ pub fn Sketch.reach(self, place: u32) -> Reach {
 }
 
 pub fn Sketch.move(edit self, reach: Reach, shade: Color, edit effort: Int) {
-  effort -= costs.blend(@blends.slot_count()) * reach.slots.size
+  effort -= repair_costs.blend(@blends.slot_count()) * reach.slots.size
   @blends.set(reach.slots, shade)
 }
 
@@ -161,8 +162,8 @@ pub fn Sketch.passes(edit self, number: u32, edit effort: Int) -> Bool {
     at = (pair.weakest_vision + turn) % @eyes.size
     (first, second) = (@eyes[at].see(a, edit effort), @eyes[at].see(b, edit effort))
     (score, cost) = match wanted {
-      :contrast(_) => (vision.contrast(first, second), costs.contrast)
-      :difference(_) => (vision.difference(first, second), costs.difference)
+      :contrast(_) => (vision.contrast(first, second), repair_costs.contrast)
+      :difference(_) => (vision.difference(first, second), repair_costs.difference)
     }
 
     effort -= cost
@@ -185,7 +186,7 @@ fn Eye.see(edit self, color: Color, edit effort: Int) -> Color {
   if @recent.get(color) is some(seen) { return seen }
   if @recent.size == max_recent { @recent.clear() }
 
-  effort -= costs.simulate
+  effort -= repair_costs.simulate
   seen = vision.seen_with(@matrix, color)
   @recent[color] = seen
   seen

@@ -1,10 +1,11 @@
-// Looks for the shades of some places that pass every check, and move them least in all.
+// A repair's search, for the shades of some places that pass every check and move them least in
+// all.
 //
 // Each place first moves to its nearest shade that passes the checks that are up to it alone. If a
 // check still fails, one place is held at each of its shades in turn, and the rest are searched in
 // the same way. Places that aren't tied together, or only by held ones, are searched separately.
 import ./color { Color }
-import ./costs
+import ./repair_costs
 import ./family { Place }
 import ./review { Review }
 import ./shades
@@ -72,7 +73,7 @@ fn Search.of(take sketch: Sketch, colors: [Color], effort: Int) -> Search? {
   var places = List<Movable>(), ties = List.filled(sketch.pair_count(), Tie {}), left = effort
   for id, from in colors {
     reach = sketch.reach(u32(id))
-    left -= costs.keep * (reach.slots.size + reach.pairs.size)
+    left -= repair_costs.keep * (reach.slots.size + reach.pairs.size)
     if left <= 0 { return none }
 
     for pair in reach.pairs {
@@ -83,7 +84,7 @@ fn Search.of(take sketch: Sketch, colors: [Color], effort: Int) -> Search? {
     places.push(Movable { from, reach, shade: Shade { color: from } })
   }
 
-  Search { sketch, places, ties, effort: left, reserve: effort / 6 }
+  Search { sketch, places, ties, effort: left, reserve: repair_costs.reserve(effort) }
 }
 
 fn Search.mend_all(edit self) -> Moves? {
@@ -162,7 +163,7 @@ fn Search.mend(edit self, ids: [Id], goal: Goal) -> Moves? {
 
 // Moves each place on until it passes the checks that are up to it alone. No repair moves it less.
 fn Search.settle(edit self, ids: [Id], goal: Goal) -> Bool {
-  @effort -= costs.glance * ids.size
+  @effort -= repair_costs.glance * ids.size
   var total = @total(ids)
   for id in ids {
     if @must_stop(goal) { return false }
@@ -219,17 +220,17 @@ fn Search.mend_group(edit self, group: [Id], wanted: Goal) -> Moves? {
 // Splits the places into those that checks tie together, with the smallest group first.
 fn Search.groups(edit self, ids: [Id]) -> List<List<Id>> {
   var groups = List<List<Id>>(), seen = Set<Id>(), seen_pairs = Set<u32>()
-  @effort -= 2 * costs.keep * ids.size
+  @effort -= 2 * repair_costs.keep * ids.size
   for first in ids {
     if not seen.add(first) { continue }
 
     var group: List<Id> = [first], done = 0
     while done < group.size {
       for pair in @places[group[done]].reach.pairs {
-        @effort -= costs.visit
+        @effort -= repair_costs.visit
         if @ties[pair].free_count < 2 or not seen_pairs.add(pair) { continue }
         for id in @ties[pair].places {
-          @effort -= costs.visit
+          @effort -= repair_costs.visit
           if not @places[id].is_held and seen.add(id) { group.push(id) }
         }
       }
@@ -282,7 +283,7 @@ fn Search.passes_alone(edit self, id: Id) -> Bool {
   edit place = @places[id]
   for at in 0..place.reach.pairs.size {
     pair = place.reach.pairs[at]
-    @effort -= costs.glance
+    @effort -= repair_costs.glance
     if @ties[pair].is_waived or @ties[pair].free_count > Int(not place.is_held) { continue }
     if not @sketch.passes(pair, edit @effort) {
       // It's likely to stop the next shades too, so it goes to the front.
@@ -320,7 +321,7 @@ fn Search.shade(edit self, id: Id, rank: Int) -> Shade? {
   from = @places[id].from
   if rank == 0 { return Shade { color: from } }
 
-  @effort -= if @known_shades.has(from) { costs.visit } else { costs.list_shades }
+  @effort -= if @known_shades.has(from) { repair_costs.visit } else { repair_costs.list_shades }
   @known_shades.get_or_insert_by(from, () => shades_of(from)).get(rank - 1)
 }
 
