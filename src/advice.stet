@@ -3,20 +3,18 @@ import json { Json }
 import ./family { Place }
 import ./review { Review, Trial }
 import ./suggestion { Suggestion, is_sound }
+import ./suggestion_costs { shades_allowance, tracing_allowance }
 import ./suggestion_places
 
 // A search isn't finished if it ran out of effort, and may then have missed some suggestions.
 pub data Advice is Json { suggestions: List<Suggestion> = [], search_finished: Bool = true }
 
-// Following blends back has an allowance of its own, in colors resolved. So a failure with no place
-// left to try is still known to be finished when others have used up the effort.
-const tracing_effort = 200_000
-
-// Gives each trial its advice. They share the `effort`, in colors resolved and pairs measured.
-pub fn advise(review: Review, trials: [Trial], effort: Int) -> List<Advice> {
+// Gives each trial its advice. They share the `effort`, which is for trying shades.
+pub fn advise(review: Review, trials: [Trial], effort: Int = shades_allowance) -> List<Advice> {
   claim are_sound(review, trials, result)
 
-  var advice = List.filled(trials.size, Advice {}), left = effort, tracing_left = tracing_effort
+  var advice = List.filled(trials.size, Advice {})
+  var left = effort, tracing_left = tracing_allowance
   for at, trial in trials {
     advice[at].try_places(review, trial, suggestion_places.direct(review, trial), edit left)
   }

@@ -39,9 +39,6 @@ pub data Focus is http.Query { theme: Text? = none, check: Text? = none }
 
 const max_described = 100
 
-// A few seconds' work. It's counted and not timed, so the same draft always gets the same report.
-const search_effort = 2_000_000
-
 pub fn Report.of(
   state: State,
   reviewed: Reviewed?,
@@ -71,7 +68,7 @@ pub fn Report.of(
   })
 
   described = focused.first_items(max_described)
-  advice = advise(review, described, search_effort)
+  advice = advise(review, described)
   released = state.latest_tables()
   Report {
     reviewed,

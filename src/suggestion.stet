@@ -9,6 +9,7 @@ import ./design { Change }
 import ./family { Family, Place, Resolver }
 import ./review { Review, Trial }
 import ./shades
+import ./suggestion_costs
 import ./suggestion_places { may_set }
 import ./vision { Score }
 
@@ -30,7 +31,7 @@ pub fn nearest_at(review: Review, trial: Trial, place: Place, edit effort: Int) 
   }
 
   if effort <= 0 { return :out_of_effort }
-  effort -= color_count(review)  // for the copy
+  effort -= suggestion_costs.copy_family(review)
   var family = copy review.family
 
   // A trial that one shade broke is likely to stop the next ones too, so it's watched from then on.
@@ -42,8 +43,7 @@ pub fn nearest_at(review: Review, trial: Trial, place: Place, edit effort: Int) 
     if not all_pass(review, family, watched, edit effort) { continue }
 
     change = Change.setting(place, to)
-    effort -= color_count(review)
-      + review.tables.size * review.design.checks.size * vision_count(review)
+    effort -= suggestion_costs.review_family(review)
     if spoiler(review, trial, change) is some(other) {
       watched.push(other)
       continue
@@ -70,11 +70,11 @@ fn all_pass(review: Review, family: Family, trials: [Trial], edit effort: Int) -
       table[color] = found else panic("the check could be measured")
     }
 
-    effort -= vision_count(review)
+    effort -= suggestion_costs.measure_trial(review)
     wanted.passes(table, review.design.visions)
   })
 
-  effort -= resolver.known_count()
+  effort -= suggestion_costs.resolve_color * resolver.known_count()
   passed
 }
 
@@ -89,10 +89,6 @@ fn spoiler(review: Review, trial: Trial, change: Change) -> Trial? {
   failed_before = Set.of(review.failed)
   after.failed.first_where(other => other == trial or not failed_before.has(other))
 }
-
-fn color_count(review: Review) -> Int { review.tables.map((_, table) => table.size).sum() }
-
-fn vision_count(review: Review) -> Int { review.design.visions.size + 1 }
 
 // It mends the trial whether a person copies its `change`, its `to` or its `message`, and in no
 // theme does it take the place of any color but its `from`.

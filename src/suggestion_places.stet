@@ -2,6 +2,7 @@
 // and then the blended ones. Of both, only those that pass `may_set` are searched.
 import ./family { Family, Place }
 import ./review { Review, Trial }
+import ./suggestion_costs
 
 // Each color that's shown may be adjusted where it's written, for all that use it, or in the theme
 // that fails.
@@ -15,7 +16,7 @@ pub fn blended(review: Review, trial: Trial, edit effort: Int) -> List<Place>? {
   shown = shown_in(review, trial)
   if effort <= 0 and not shown.is_empty() { return none }
   formulas = review.family.formulas_for(shown)
-  effort -= formulas.size
+  effort -= suggestion_costs.resolve_color * formulas.size
 
   sources = formulas.filter_map(((place, formula)) => {
     if formula is :plain(:literal(_)) { review.family.source(place) } else { none }
