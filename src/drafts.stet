@@ -8,6 +8,7 @@ import server/verbs { Verbs }
 import ./access
 import ./design { Change }
 import ./family { Flaw }
+import ./paging { Paging }
 import ./refusal
 import ./state { database, Draft, Revision, Title }
 
@@ -33,14 +34,12 @@ fn summary(everyone: members.Members, id: Str, draft: Draft) -> Summary {
   }
 }
 
-type PageSize = Int where 1 <= it <= 200
-pub data Wanted is http.Query { from: Text = "", limit: PageSize = 50 }
 data Drafts is Json { drafts: List<Summary>, next: Text? }
 
-fn list(_: SignedIn<Text>, request: Request, wanted: Wanted) -> Drafts {
+fn list(_: SignedIn<Text>, request: Request, paging: Paging) -> Drafts {
   everyone = database.members()
   database.read(request, state => {
-    page = state.drafts.all().page(wanted.from, wanted.limit, (id, it) => summary(everyone, id, it))
+    page = state.drafts.all().page(paging.from, paging.limit, (id, it) => summary(everyone, id, it))
     Drafts { drafts: page.items, next: page.next }
   })
 }

@@ -4,7 +4,7 @@ import json { Json }
 import server/http { Request, Response, SignedIn, Staff }
 import server/verbs { Verbs }
 import ./design { Design }
-import ./drafts { Wanted }
+import ./paging { Paging }
 import ./refusal
 import ./report { Report }
 import ./review { Approved, Review }
@@ -71,9 +71,9 @@ fn restore(designer: Staff<Text>, request: Request, number: Int, seen: Seen) -> 
 
 data Releases is Json { releases: List<Summary>, next: Text? }
 
-fn list(_: SignedIn<Text>, request: Request, wanted: Wanted) -> Releases {
+fn list(_: SignedIn<Text>, request: Request, paging: Paging) -> Releases {
   database.read(request, state => {
-    page = state.releases.all().reversed().page(wanted.from, wanted.limit, summary)
+    page = state.releases.all().reversed().page(paging.from, paging.limit, summary)
     Releases { releases: page.items, next: page.next }
   })
 }

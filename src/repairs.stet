@@ -71,11 +71,11 @@ fn show(_: SignedIn<Text>, request: Request, id: Str, named: Named) -> Response 
   })
 }
 
-data Wanted is Json { revision: Revision, based_on: Size, adjust: List<Text>? = none }
+data RepairRequest is Json { revision: Revision, based_on: Size, adjust: List<Text>? = none }
 
 // As with a release, the slow work comes before the write, and every refusal is made inside it.
-fn save(caller: SignedIn<Text>, request: Request, id: Str, wanted: Wanted) -> Response {
-  reviewed = Reviewed { draft: id, revision: wanted.revision, based_on: wanted.based_on }
+fn save(caller: SignedIn<Text>, request: Request, id: Str, sent: RepairRequest) -> Response {
+  reviewed = Reviewed { draft: id, revision: sent.revision, based_on: sent.based_on }
   verdict = database.read(request, state => {
     draft = {
       access.permit_edit(error.found(state.drafts.get(id)), caller.id, caller.role)
@@ -84,7 +84,7 @@ fn save(caller: SignedIn<Text>, request: Request, id: Str, wanted: Wanted) -> Re
       return Verdict.denied(e)
     }
 
-    search(state, draft, wanted.adjust)
+    search(state, draft, sent.adjust)
   })
 
   database.write(request, caller, (state, tx) => {

@@ -38,7 +38,7 @@ fn post(
   based_on: Size = 1,
   adjust: List<Text>? = none,
 ) -> Reply {
-  caller.post("/drafts/{id}/repair", json.encode(Wanted { revision, based_on, adjust }))
+  caller.post("/drafts/{id}/repair", json.encode(RepairRequest { revision, based_on, adjust }))
 }
 
 fn expect_draft(reader: TestClient, id: Str, revision: Int, change_json: Str) {
