@@ -9,6 +9,7 @@ import ./refusal
 import ./report { Report }
 import ./review { Approved, Review }
 import ./state { database, Release, Reviewed, State }
+import ./verdict { Refused }
 
 pub fn add_routes(edit router: http.Router<Text>) {
   router.write("POST /releases", release)
@@ -24,49 +25,43 @@ fn summary(number: Int, it: Release) -> Summary {
   Summary { release: number, title: it.title, author: it.author_name, released_at: it.released_at }
 }
 
-type Verdict = approved(Frozen<Approved>) | refused(Response) | stale(error.Error)
-
-fn verdict(state: State, reviewed: Reviewed?, take design: Design) -> Verdict {
-  review = Review.of(design) catch flaw { return :refused(refusal.respond(flaw)) }
-  if review.approval() is some(approved) { return :approved(Frozen.of(approved)) }
-  :refused(refusal.checks_failed(Report.of(state, reviewed, review)))
-}
-
-// The checks are made before the write, so that other writers don't wait for them. Every refusal is
-// made inside it, so that a retry under an idempotency key gets its first answer.
 fn release(designer: Staff<Text>, request: Request, reviewed: Reviewed) -> Response {
-  found = database.read(request, state => {
-    draft = state.reviewed_draft(reviewed) catch e { return Verdict.stale(e) }
-    verdict(state, reviewed, state.design().changed_by(draft.change))
-  })
-
-  database.write(request, designer, (state, tx) => match found {
-    :approved(approved) => {
-      made = state.publish(tx, reviewed, approved)
-      http.json_of(201, summary(state.latest(), made))
-    }
-    :refused(response) => response
-    :stale(e) => fail e
-  })
+  review_and_release(designer, request, :draft(reviewed))
 }
 
 data Seen is Json { based_on: Size }
 
 // The old themes are held to today's checks and visions, and are refused just as a draft would be.
 fn restore(designer: Staff<Text>, request: Request, number: Int, seen: Seen) -> Response {
-  found = database.read(request, state => {
-    design = state.restored_design(number, seen.based_on) catch e { return Verdict.stale(e) }
-    verdict(state, reviewed: none, design)
-  })
+  review_and_release(designer, request, :earlier_release(number, seen.based_on))
+}
 
-  database.write(request, designer, (state, tx) => match found {
-    :approved(approved) => {
-      made = state.restore(tx, number, seen.based_on, approved)
-      http.json_of(201, summary(state.latest(), made))
+// What the next release is made from.
+type Source = draft(Reviewed) | earlier_release(number: Int, based_on: Size)
+
+fn review_and_release(designer: Staff<Text>, request: Request, source: Source) -> Response {
+  found = database.read(request, state => verdict.reach(() => approve(state, source)))
+  database.write(request, designer, (state, tx) => found.answer(approved => {
+    made = match source {
+      :draft(reviewed) => state.publish(tx, reviewed, approved)
+      :earlier_release(number, based_on) => state.restore(tx, number, based_on, approved)
     }
-    :refused(response) => response
-    :stale(e) => fail e
-  })
+
+    http.json_of(201, summary(state.latest(), made))
+  }))
+}
+
+fn approve(state: State, source: Source) -> Approved {
+  design = match source {
+    :draft(reviewed) => state.drafted_design(reviewed)
+    :earlier_release(number, based_on) => state.restored_design(number, based_on)
+  }
+
+  review = Review.of(design) catch flaw { fail Refused { response: refusal.respond(flaw) } }
+  if review.approval() is some(approved) { return approved }
+
+  reviewed: Reviewed? = if source is :draft(it) { it } else { none }
+  fail Refused { response: refusal.checks_failed(Report.of(state, reviewed, review)) }
 }
 
 data Releases is Json { releases: List<Summary>, next: Text? }

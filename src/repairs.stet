@@ -10,6 +10,7 @@ import ./family { Flaw }
 import ./refusal
 import ./repair { Repair, merged }
 import ./state { database, Draft, Reviewed, Revision, State }
+import ./verdict { Refused }
 import ./vision { Score }
 
 pub fn add_routes(edit router: http.Router<Text>) {
@@ -46,63 +47,46 @@ fn Named.places(self) -> List<Text>? {
   if names.is_empty() { List<Text>() } else { names.split(',').map(name => copy name) }
 }
 
-type Verdict = searched(Frozen<Repair>) | refused(Response) | denied(error.Error)
-
-fn search(state: State, draft: Draft, named: List<Text>?) -> Verdict {
-  repair = Repair.of(state.design(), draft.change, named) catch e {
-    return :refused(match e {
+fn repair_of(state: State, draft: Draft, named: List<Text>?) -> Repair {
+  Repair.of(state.design(), draft.change, named) catch e {
+    response = match e {
       Flaw(flaw) => refusal.respond(flaw)
       NotAdjustable(why) => refusal.not_adjustable(why)
-    })
-  }
+    }
 
-  :searched(Frozen.of(repair))
+    fail Refused { response }
+  }
 }
 
 fn show(_: SignedIn<Text>, request: Request, id: Str, named: Named) -> Response {
   database.read(request, state => {
     draft = error.found(state.drafts.get(id))
-    reviewed = Reviewed { draft: id, revision: draft.revision, based_on: state.latest() }
-    match search(state, draft, named.places()) {
-      :searched(repair) => respond(reviewed, repair)
-      :refused(response) => response
-      :denied(e) => fail e
-    }
+    repair = repair_of(state, draft, named.places()) catch refused { return refused.response }
+    respond(Reviewed { draft: id, revision: draft.revision, based_on: state.latest() }, repair)
   })
 }
 
 data RepairRequest is Json { revision: Revision, based_on: Size, adjust: List<Text>? = none }
 
-// As with a release, the slow work comes before the write, and every refusal is made inside it.
 fn save(caller: SignedIn<Text>, request: Request, id: Str, sent: RepairRequest) -> Response {
   reviewed = Reviewed { draft: id, revision: sent.revision, based_on: sent.based_on }
-  verdict = database.read(request, state => {
-    draft = {
-      access.permit_edit(error.found(state.drafts.get(id)), caller.id, caller.role)
-      state.reviewed_draft(reviewed)
-    } catch e {
-      return Verdict.denied(e)
-    }
-
-    search(state, draft, sent.adjust)
-  })
+  found = database.read(request, state => verdict.reach(() => {
+    access.permit_edit(error.found(state.drafts.get(id)), caller.id, caller.role)
+    repair_of(state, state.reviewed_draft(reviewed), sent.adjust)
+  }))
 
   database.write(request, caller, (state, tx) => {
     // The draft may have been edited during the search, or another one released.
     _ = access.draft_to_edit(state, tx, id)
     current = state.reviewed_draft(reviewed)
-    repair = match verdict {
-      :searched(it) => it
-      :refused(response) => return response
-      :denied(e) => fail e
-    }
+    found.answer(repair => {
+      if not repair.found { return refusal.no_repair(repair.search_finished) }
+      if repair.adjustments.is_empty() { return respond(reviewed, repair) }
 
-    if not repair.found { return refusal.no_repair(repair.search_finished) }
-    if repair.adjustments.is_empty() { return respond(reviewed, repair) }
-
-    revision = current.revision + 1
-    change = Frozen.of(merged(current.change, repair.adjustments))
-    state.drafts.put(id, Draft { ..current, revision, change })
-    respond(Reviewed { ..reviewed, revision }, repair)
+      revision = current.revision + 1
+      change = Frozen.of(merged(current.change, repair.adjustments))
+      state.drafts.put(id, Draft { ..current, revision, change })
+      respond(Reviewed { ..reviewed, revision }, repair)
+    })
   })
 }

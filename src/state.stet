@@ -117,6 +117,12 @@ fn State.expect_latest(self, seen: Int) {
   }
 }
 
+// The latest release with the reviewed draft applied. Fails as `reviewed_draft` does.
+pub fn State.drafted_design(self, reviewed: Reviewed) -> Design {
+  draft = @reviewed_draft(reviewed)
+  @design().changed_by(draft.change)
+}
+
 // Makes the next release, and closes its draft.
 pub fn State.publish(edit self, tx: Tx, reviewed: Reviewed, approved: Approved) -> Release {
   // The design that's saved is the approved one, which the named draft makes of the named release.
