@@ -154,7 +154,7 @@ pub fn State.publish(edit self, tx: Tx, reviewed: Reviewed, approved: Approved) 
   }
 
   claim if succeeds and (old self).is_valid() { @is_valid() }
-  claim if succeeds { @is_next_release_of(old self) }
+  claim if succeeds { @publishes_draft_of(old self) }
 
   draft = @reviewed_draft(reviewed)
 
@@ -232,68 +232,95 @@ pub State is saved_state.Stored {
   keeps_members = true
 
   fn rules(before: State, after: State, edit tx: Tx) {
-    State { drafts, releases, tables } = after  // A new table won't compile until it's listed here.
+    // A new table won't compile until it's listed here.
+    State { drafts: _, releases: _, tables: _ } = after
 
-    // This also keeps a theme from being added to an earlier release.
-    fixed = releases.all_old_rows(before.releases, _ => false)
-      and tables.all_changes(before.tables, ((number, _), earlier, _) => {
-        earlier is none and not before.releases.has(number) and releases.has(number)
-      })
-
-    kept_fixed = tx.keeps_rule("a release never changes", fixed)
-    proved require kept_fixed
+    fixed = tx.keeps_rule("a release never changes", releases_stay_fixed(before, after))
+    proved require fixed
 
     is_designer = tx.role >= designer_role
-    by_designer = releases.all_changes(before.releases, (_, _, _) => is_designer)
-    kept_by_designer = tx.keeps_rule("only the designer releases", by_designer)
-    proved require kept_by_designer
+    by_designer =
+      tx.keeps_rule("only the designer releases", is_designer or releases_nothing(before, after))
+    proved require by_designer
 
-    own_drafts = is_designer
-      or (drafts.all_old_rows(before.drafts, draft => draft.author == tx.user_id)
-        and drafts.all_new_values(before.drafts, draft => draft.author, id => id == tx.user_id))
-    kept_own_drafts = tx.keeps_rule("a contributor changes only their own drafts", own_drafts)
-    proved require kept_own_drafts
-
-    colors_only = is_designer or drafts.all_changes(before.drafts, (_, old_draft, new_draft) => {
-      match (old_draft, new_draft) {
-        (none, some(started)) => not started.change.sets_standards()
-        (some(earlier), some(later)) => {
-          later.change.checks == earlier.change.checks
-            and later.change.visions == earlier.change.visions
-        }
-        (_, none) => true
-      }
-    })
-
-    kept_colors_only = tx.keeps_rule(
-      "only the designer adds, alters or drops a draft's checks or visions",
-      colors_only,
+    own_drafts = tx.keeps_rule(
+      "a contributor changes only their own drafts",
+      is_designer or changes_only_drafts_of(tx.user_id, before, after),
     )
-    proved require kept_colors_only
+    proved require own_drafts
 
-    revised = drafts.all_changes(before.drafts, (_, old_draft, new_draft) => {
-      match (old_draft, new_draft) {
-        (some(earlier), some(later)) => later.revision > earlier.revision or later == earlier
-        else => true
-      }
-    })
+    same_standards = tx.keeps_rule(
+      "only the designer adds, alters or drops a draft's checks or visions",
+      is_designer or drafts_keep_their_standards(before, after),
+    )
+    proved require same_standards
 
-    kept_revised = tx.keeps_rule("an edited draft has a new revision", revised)
-    proved require kept_revised
+    revised =
+      tx.keeps_rule("an edited draft has a new revision", edits_raise_revisions(before, after))
+    proved require revised
 
     // These are proved for every route, and never run, since they'd review every release again.
     if not tx.skips_proof {
       proved require if before.is_valid() { after.is_valid() }
-      proved require if before.is_valid() { after.only_releases_or_restores(before) }
+      proved require if before.is_valid() { after.only_publishes_or_restores(before) }
     }
 
-    within_quota = drafts.all_new_values(
-      before.drafts,
-      draft => draft.author,
-      id => { drafts.count_by(it => it.author, id) <= 100 },
+    tx.guard_rule(
+      "nobody has over 100 drafts",
+      authors_stay_within_quota(before, after),
+      message: "You have too many drafts.",
     )
-    tx.guard_rule("nobody has over 100 drafts", within_quota, message: "You have too many drafts.")
   }
+}
+
+// The rules below say again what the routes check, on purpose, so they mustn't call access.stet.
+
+// This also keeps a theme from being added to an earlier release.
+fn releases_stay_fixed(before: State, after: State) -> Bool {
+  after.releases.all_old_rows(before.releases, _ => false)
+    and after.tables.all_changes(before.tables, ((number, _), earlier, _) => {
+      earlier is none and not before.releases.has(number) and after.releases.has(number)
+    })
+}
+
+fn releases_nothing(before: State, after: State) -> Bool {
+  after.releases.all_changes(before.releases, (_, _, _) => false)
+}
+
+fn changes_only_drafts_of(author: Str, before: State, after: State) -> Bool {
+  after.drafts.all_old_rows(before.drafts, draft => draft.author == author)
+    and after.drafts.all_new_values(before.drafts, draft => draft.author, id => id == author)
+}
+
+// A new draft has no checks or visions, and an edited one has those that it had.
+fn drafts_keep_their_standards(before: State, after: State) -> Bool {
+  after.drafts.all_changes(before.drafts, (_, old_draft, new_draft) => {
+    match (old_draft, new_draft) {
+      (none, some(started)) => not started.change.sets_standards()
+      (some(earlier), some(later)) => {
+        later.change.checks == earlier.change.checks
+          and later.change.visions == earlier.change.visions
+      }
+      (_, none) => true
+    }
+  })
+}
+
+fn edits_raise_revisions(before: State, after: State) -> Bool {
+  after.drafts.all_changes(before.drafts, (_, old_draft, new_draft) => {
+    match (old_draft, new_draft) {
+      (some(earlier), some(later)) => later.revision > earlier.revision or later == earlier
+      else => true
+    }
+  })
+}
+
+fn authors_stay_within_quota(before: State, after: State) -> Bool {
+  after.drafts.all_new_values(
+    before.drafts,
+    draft => draft.author,
+    id => after.drafts.count_by(it => it.author, id) <= 100,
+  )
 }
 
 spec fn State.is_valid(self) -> Bool { are_approved(@releases, @tables) }
@@ -325,9 +352,9 @@ spec fn has_tables_of(design: Design, number: Int, tables: ReleasedTables) -> Bo
 pub proof fn new_state_is_valid() { claim State {}.is_valid() }
 
 // A write makes one release at most, and in one of these two ways.
-spec fn State.only_releases_or_restores(self, before: State) -> Bool {
+spec fn State.only_publishes_or_restores(self, before: State) -> Bool {
   @last_number() == before.last_number()
-    or @is_next_release_of(before)
+    or @publishes_draft_of(before)
     or any number: Int { @is_restore_of(before, number) }
 }
 
@@ -344,8 +371,8 @@ spec fn State.is_restore_of(self, before: State, number: Int) -> Bool {
     and every id: Text { identical(@drafts.row(id), before.drafts.row(id)) }
 }
 
-// It applies a draft to the release before, and closes that draft.
-spec fn State.is_next_release_of(self, before: State) -> Bool {
+// The next release applies a draft to the one before, and that draft is closed.
+spec fn State.publishes_draft_of(self, before: State) -> Bool {
   @last_number() == before.last_number() + 1 and any id: Text {
     before.drafts.row(id) is some(draft)
       and @drafts.row(id) is none
