@@ -275,8 +275,9 @@ pub State is saved_state.Stored {
 
 // The rules below say again what the routes check, on purpose, so they mustn't call access.stet.
 
-// This also keeps a theme from being added to an earlier release.
-fn releases_stay_fixed(before: State, after: State) -> Bool {
+// This also keeps a theme from being added to an earlier release. It's inline because the prover
+// finds no proof of it otherwise.
+inline fn releases_stay_fixed(before: State, after: State) -> Bool {
   after.releases.all_old_rows(before.releases, _ => false)
     and after.tables.all_changes(before.tables, ((number, _), earlier, _) => {
       earlier is none and not before.releases.has(number) and after.releases.has(number)
