@@ -4,6 +4,7 @@ import server/saved_state
 import server/saved_state_disk
 import server/scenarios { Reply, TestClient, anonymous }
 import ./main
+import ./samples { setting }
 import ./scenes { with_server }
 
 with scenarios
@@ -69,7 +70,7 @@ fn expect_shut_out(client: TestClient, name: Str) {
 
 test "a later designer shuts out an earlier one, whose drafts and releases stay" {
   scenes.with_family(dee => {
-    unreleased = scenes.draft(dee, scenes.setting("base", "ink", "#111"))
+    unreleased = scenes.draft(dee, setting("base", "ink", "#111"))
     ann = scenes.contributor(dee, "ann")
     start_with_designer("eve")
     eve = scenes.log_in("eve")

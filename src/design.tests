@@ -1,22 +1,19 @@
-import ./samples { design_of, sound_json }
-
-fn changed(change_json: Str) -> Design {
-  design_of(sound_json).changed_by(json.decode<Change>(change_json))
-}
+import ./samples { changed, design_of, setting, sound_json }
 
 test "a change leaves alone what it doesn't name" {
-  expect changed(each(`{}`, `{"themes": {"sepia": {}}}`)) == design_of(sound_json)
-  expect json.encode(changed(`{"themes": {"sepia": {"colors": {"ink": "#321"}}}}`).themes["sepia"])
+  expect changed(sound_json, each(`{}`, `{"themes": {"sepia": {}}}`)) == design_of(sound_json)
+  expect json.encode(changed(sound_json, setting("sepia", "ink", "#321")).themes["sepia"])
     == `{"parent":"base","colors":{"page":"#e8d9b5","ink":"#332211"}}`
 }
 
 test "a change adds a theme, or gives one another parent" {
-  design = changed(`{"themes": {"dark": {"parent": "base"}, "poster": {"parent": "dark"}}}`)
+  design =
+    changed(sound_json, `{"themes": {"dark": {"parent": "base"}, "poster": {"parent": "dark"}}}`)
   expect design.themes["dark"].parent == "base" and design.themes["poster"].parent == "dark"
 }
 
 test "a null removes" {
-  design = changed(`
+  design = changed(sound_json, `
     {
       "themes": {"poster": null, "sepia": {"parent": null, "colors": {"page": null}}},
       "visions": {"deuteranopia": null}, "checks": {"links": null, "never-there": null}

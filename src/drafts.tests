@@ -1,7 +1,7 @@
 import tasks
 import server/scenarios { TestClient, anonymous, kill, start }
-import ./samples { line_json, merged }
-import ./scenes { contributor, draft_body, log_in, setting, with_release, with_server }
+import ./samples { line_json, merged, setting }
+import ./scenes { contributor, draft_body, log_in, with_release, with_server }
 
 with scenarios
 

@@ -5,7 +5,8 @@ import server/access_test { Customer }
 import server/request_search
 import server/scenarios { Reply, TestClient, anonymous }
 import ./histories
-import ./scenes { contributor, draft, log_in, setting, with_family, with_server }
+import ./samples { setting }
+import ./scenes { contributor, draft, log_in, with_family, with_first_release, with_server }
 
 with scenarios
 
@@ -126,8 +127,6 @@ fn set_up_customer(name: Str) -> Customer {
     leavers: [(spare, spare.new_request("POST", "/logout", ""))],
   }
 }
-
-fn with_first_release(scene: fn()) { with_family(_ => scene()) }
 
 test "each route admits only those it's for" {
   set_time_limit(5m)

@@ -1,6 +1,6 @@
 import server/scenarios { anonymous }
-import ./samples { merged }
-import ./scenes { contributor, draft, setting, with_family }
+import ./samples { merged, setting }
+import ./scenes { contributor, draft, with_family }
 
 with scenarios
 

@@ -1,6 +1,6 @@
 import server/scenarios { TestClient, anonymous, kill, start }
-import ./samples { brand_json }
-import ./scenes { contributor, draft, setting, with_family, with_release }
+import ./samples { body_check, brand_json, one_theme, setting }
+import ./scenes { contributor, draft, with_family, with_release }
 
 with scenarios
 
@@ -106,15 +106,10 @@ test "releases are listed a page at a time, with the latest first" {
   })
 }
 
-fn holding_body_to(min: Str) -> Text {
-  `{"checks": {"body": {"kind": "contrast", "text": "ink", "on": ["page"], "min": ` + min + "}}}"
-}
-
 test "an old draft undoes a check that was tightened since, and its report doesn't say so" {
-  colors = `{"themes": {"base": {"colors": {"ink": "#222", "page": "#fff"}}}}`
-  with_release(samples.merged(colors, holding_body_to("3")), dee => {
-    older = draft(dee, holding_body_to("4.5"))
-    expect scenes.release(dee, draft(dee, holding_body_to("7")), 1).status() == 201
+  with_release(one_theme(`{"ink": "#222", "page": "#fff"}`, "3"), dee => {
+    older = draft(dee, body_check("4.5"))
+    expect scenes.release(dee, draft(dee, body_check("7")), 1).status() == 201
 
     report = dee.get("/drafts/{older}/report")
     expect report.json_at("passes") == "true" and report.json_at("lifted_checks") == "[]"

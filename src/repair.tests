@@ -2,8 +2,7 @@ import random
 import ./drawn
 import ./family { Flaw }
 import ./model { Model }
-import ./samples { design_of, hex }
-import ./scenes { setting }
+import ./samples { design_of, hex, setting }
 import ./shades
 import ./vision { Score }
 

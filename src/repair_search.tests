@@ -2,15 +2,11 @@ import json
 import random
 import ./design { Change, Design }
 import ./drawn
-import ./samples { brand_json, design_of, hex }
+import ./samples { brand_json, changed, design_of, hex, setting_all }
 
 const plenty = 1_000_000_000
 
 fn in_base(colors: [Str]) -> List<Place> { colors.map(color => Place { theme: "base", color }) }
-
-fn changed(design_json: Str, change_json: Str) -> Design {
-  design_of(design_json).changed_by(json.decode<Change>(change_json))
-}
 
 // Also expects the colors to be shades, and to pass.
 fn total_of(review: Review, places: [Place], outcome: Outcome) -> Int? {
@@ -132,15 +128,8 @@ test "one move that mends a check is found, however many other places have a par
   var colors = json.object().put("page", "#fff").put("text", "#999")
   for layer in layers { colors = colors.put(layer, "#eeeeee08") }
   body = json.object().put("kind", "contrast").put("text", "text").put("on", layers + ["page"])
-  review = Review.of(
-    design_of(
-      `{"themes": {"base": {"colors": `
-        + colors.finish()
-        + `}}, "checks": {"body": `
-        + body.put("min", 12).finish()
-        + "}}"
-    )
-  )
+  checks = json.object().object("checks", json.object().object("body", body.put("min", 12)))
+  review = Review.of(changed(setting_all("base", colors.finish()), checks.finish()))
 
   places = in_base((["text", "page"] + layers).map(it => it[..]))
   expect total_of(review, places, least_moves(review, places, 10_000_000)) is not none

@@ -1,8 +1,8 @@
 import tasks
 import server/scenarios { Reply, TestClient, anonymous }
 import ./design { Change }
-import ./samples { brand_json }
-import ./scenes { contributor, draft, setting }
+import ./samples { brand_json, one_theme, setting, setting_all }
+import ./scenes { contributor, draft }
 
 with scenarios
 
@@ -10,8 +10,6 @@ with scenarios
 fn with_brand(scene: fn(TestClient, TestClient)) {
   scenes.with_release(brand_json, dee => scene(dee, contributor(dee, "ann")))
 }
-
-fn in_base(colors_json: Str) -> Text { `{"themes": {"base": {"colors": ` + colors_json + "}}}" }
 
 // The total and then each move, of a repair that's found and finished.
 fn moves(reply: Reply) -> List<Text> {
@@ -75,7 +73,7 @@ test "one adjustment mends four failures, and is seen, saved and released in thr
 
 test "two colors that pull against each other have to move together" {
   with_brand((_, ann) => {
-    id = draft(ann, in_base(`{"good": "#2da44e", "bad": "#e5534b"}`))
+    id = draft(ann, setting_all("base", `{"good": "#2da44e", "bad": "#e5534b"}`))
     expect moves(ann.get("/drafts/{id}/repair"))
       == ["18.14", "base/bad #dc4a43 -2.58", "base/good #00712c -15.56"]
     expect_none_exists(ann.get("/drafts/{id}/repair?adjust=base/good"))
@@ -85,13 +83,16 @@ test "two colors that pull against each other have to move together" {
     expect refusal_of(refused) == "422 no_repair"
     expect refused.text_at("message").starts_with("No repair exists")
     expect post(ann, id, adjust: some([])).body == refused.body
-    expect_draft(ann, id, 1, in_base(`{"good": "#2da44e", "bad": "#e5534b"}`))
+    expect_draft(ann, id, 1, setting_all("base", `{"good": "#2da44e", "bad": "#e5534b"}`))
   })
 }
 
 test "colors that aren't tied together move as they would alone, and pages may be named too" {
   with_brand((_, ann) => {
-    id = draft(ann, in_base(`{"good": "#2da44e", "brand": "#2f81f7", "bad": "#e5534b"}`))
+    id = draft(
+      ann,
+      setting_all("base", `{"good": "#2da44e", "brand": "#2f81f7", "bad": "#e5534b"}`),
+    )
     shown = ann.get("/drafts/{id}/repair")
     expect moves(shown) == [
       "31.86",
@@ -114,7 +115,7 @@ test "places that are named move in place of those that the draft sets" {
       == ["3.32", "base/bad #c52727 -0.26", "base/brand #104696 -3.06"]
 
     expect post(dee, id, adjust: ["base/good", "base/brand", "base/bad"]).status() == 200
-    moved = in_base(`{"bad": "#c52727", "brand": "#104696"}`)
+    moved = setting_all("base", `{"bad": "#c52727", "brand": "#104696"}`)
     expect_draft(ann, id, 2, samples.merged(setting("sepia", "page", "#d8ccb0"), moved))
   })
 }
@@ -154,7 +155,7 @@ test "a draft that passes has a repair with no adjustments" {
 
 test "a partial repair is never offered" {
   with_brand((_, ann) => {
-    id = draft(ann, in_base(`{"brand": "#2f81f7", "good": null}`))
+    id = draft(ann, setting_all("base", `{"brand": "#2f81f7", "good": null}`))
     expect_none_exists(ann.get("/drafts/{id}/repair"))
   })
 }
@@ -214,22 +215,14 @@ test "of a repair and an edit that race, one is refused, and the other is saved 
 
 test "whatever fails, a repair that's retried under its key is saved once" {
   with_brand((_, ann) => {
-    id = draft(ann, in_base(`{"good": "#2da44e", "bad": "#e5534b"}`))
+    id = draft(ann, setting_all("base", `{"good": "#2da44e", "bad": "#e5534b"}`))
     keyed = ann.with_header("idempotency-key", "repair-{id}")
     reply = simulate(() => post(keyed, id))
     if reply.end is :status(200) { expect ann.get("/drafts/{id}").int_at("revision") == 2 }
 
     expect post(keyed, id).int_at("reviewed.revision") == 2
-    expect_draft(ann, id, 2, in_base(`{"good": "#00712c", "bad": "#dc4a43"}`))
+    expect_draft(ann, id, 2, setting_all("base", `{"good": "#00712c", "bad": "#dc4a43"}`))
   })
-}
-
-// A first draft, whose one theme holds its ink on its page to `min`.
-fn ink_on_page(ink: Str, page: Str, min: Str) -> Text {
-  samples.merged(
-    in_base(json.object().put("ink", ink).put("page", page).finish()),
-    `{"checks": {"body": {"kind": "contrast", "text": "ink", "on": ["page"], "min": ` + min + "}}}",
-  )
 }
 
 test "a pure blue stays pure when it's darkened, by a suggestion or a repair" {
@@ -241,7 +234,7 @@ test "a pure blue stays pure when it's darkened, by a suggestion or a repair" {
 
   scenes.with_server(() => {
     dee = scenes.log_in("dee")
-    id = draft(dee, ink_on_page(ink, page, min))
+    id = draft(dee, one_theme(json.object().put("ink", ink).put("page", page).finish(), min))
     report = dee.get("/drafts/{id}/report")
     to = report.text_at("failures.0.suggestions.0.to")
 
@@ -259,7 +252,7 @@ test "a pure blue stays pure when it's darkened, by a suggestion or a repair" {
 test "a light page is turned dark if it's the only place that may move" {
   scenes.with_server(() => {
     dee = scenes.log_in("dee")
-    id = draft(dee, ink_on_page("#777", "#fff", "4.5"))
+    id = draft(dee, one_theme(`{"ink": "#777", "page": "#fff"}`, "4.5"))
     expect messages(dee.get("/drafts/{id}/repair"))
       == ["Darken ink in base by 0.34 points, from #777777 to #767676."]
     expect messages(dee.get("/drafts/{id}/repair?adjust=base/page"))
@@ -270,7 +263,7 @@ test "a light page is turned dark if it's the only place that may move" {
 test "a slightly lighter pure blue stays vivid, in a suggestion or a repair" {
   scenes.with_server(() => {
     dee = scenes.log_in("dee")
-    id = draft(dee, ink_on_page("#0000ff", "#000", "2.5"))
+    id = draft(dee, one_theme(`{"ink": "#0000ff", "page": "#000"}`, "2.5"))
     lighter = "Lighten ink in base by 0.43 points, from #0000ff to #000dff."
     expect dee.get("/drafts/{id}/report").text_at("failures.0.suggestions.0.message") == lighter
     expect messages(dee.get("/drafts/{id}/repair")) == [lighter]

@@ -1,6 +1,6 @@
 import server/scenarios { Reply, TestClient, anonymous }
-import ./samples { line_json }
-import ./scenes { draft, log_in, setting, with_release, with_server }
+import ./samples { body_check, line_json, setting, setting_all }
+import ./scenes { draft, log_in, with_release, with_server }
 
 with scenarios
 
@@ -126,18 +126,15 @@ test "a check that's narrowed is lifted from the themes that it no longer covers
 }
 
 test "a report counts every failure, and describes the first 100 of those it's narrowed to" {
-  var themes = json.object(), checks = json.object()
-  for name in ["a", "b", "c"] {
-    colors = json.object().put("ink", "#777").put("page", "#fff")
-    themes = themes.object(name, json.object().object("colors", colors))
+  var change: Text = `{}`
+  for theme in ["a", "b", "c"] {
+    change = samples.merged(change, setting_all(theme, `{"ink": "#777", "page": "#fff"}`))
   }
 
   for number in 0..40 {
-    body = json.object().put("kind", "contrast").put("text", "ink").put("on", ["page"])
-    checks = checks.object("body{number}", body.put("min", 4.5))
+    change = samples.merged(change, body_check("4.5").replace("body", "body{number}"))
   }
 
-  change = json.object().object("themes", themes).object("checks", checks).finish()
   with_server(() => {
     dee = log_in("dee")
     id = draft(dee, change)

@@ -1,7 +1,7 @@
 // Short ways for tests to write their values.
 import json
 import ./color { Color }
-import ./design { Design }
+import ./design { Change, Design }
 import ./formula { Formula }
 import ./vision { Matrix }
 
@@ -16,6 +16,30 @@ pub const deuteranopia: Matrix = [
 
 pub fn design_of(text: Str) -> Design {
   json.decode<Design>(text) catch _ { panic("that isn't a design") }
+}
+
+pub fn changed(design_json: Str, change_json: Str) -> Design {
+  design_of(design_json).changed_by(json.decode<Change>(change_json))
+}
+
+// A change that defines these colors of one theme.
+pub fn setting_all(theme: Str, colors_json: Str) -> Text {
+  `{"themes": {` + json.quote(theme) + `: {"colors": ` + colors_json + "}}}"
+}
+
+// A change that defines one color.
+pub fn setting(theme: Str, color: Str, formula: Str) -> Text {
+  setting_all(theme, json.object().put(color, formula).finish())
+}
+
+// A change with one check, "body", which holds ink on page to `min`.
+pub fn body_check(min: Str) -> Text {
+  `{"checks": {"body": {"kind": "contrast", "text": "ink", "on": ["page"], "min": ` + min + "}}}"
+}
+
+// A whole family, with that check and one theme, "base".
+pub fn one_theme(colors_json: Str, min: Str) -> Text {
+  merged(setting_all("base", colors_json), body_check(min))
 }
 
 // A family that passes its checks. Only "print" and its child are held to the stricter one.

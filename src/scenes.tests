@@ -42,12 +42,6 @@ pub fn revise(editor: TestClient, id: Str, revision: Int, change_json: Str) -> R
   editor.put("/drafts/{id}", "\{\"revision\": {revision}, " + draft_body(change_json)[1..])
 }
 
-// A change that defines one color.
-pub fn setting(theme: Str, color: Str, formula: Str) -> Text {
-  colors = json.object().object("colors", json.object().put(color, formula))
-  json.object().object("themes", json.object().object(theme, colors)).finish()
-}
-
 pub fn release(designer: TestClient, id: Str, based_on: Int, revision: Int = 1) -> Reply {
   reviewed = json.object().put("draft", id).put("revision", revision).put("based_on", based_on)
   designer.post("/releases", reviewed.finish())
@@ -59,6 +53,9 @@ pub fn restore(designer: TestClient, number: Int, based_on: Int) -> Reply {
 
 // Starts with the sound family as release 1, and passes the designer to the scene.
 pub fn with_family(scene: fn(TestClient)) { with_release(samples.sound_json, scene) }
+
+// The same, for the library's tests, whose scenes sign in for themselves.
+pub fn with_first_release(scene: fn()) { with_family(_ => scene()) }
 
 pub fn with_release(change_json: Str, scene: fn(TestClient)) {
   with_server(() => {

@@ -4,8 +4,7 @@ import ./design { Design }
 import ./drawn
 import ./formula { Formula }
 import ./model { Model }
-import ./samples { design_of, hex, merged, sound_but }
-import ./scenes { setting }
+import ./samples { design_of, hex, merged, one_theme, setting, sound_but }
 
 fn advice_for(design: Design, effort: Int = 1_000_000) -> Advice {
   review = Review.of(design)
@@ -16,30 +15,19 @@ fn advice_on(review: Review, trial: Trial, effort: Int = 1_000_000) -> Advice {
   advise(review, [trial], effort)[0]
 }
 
-fn one_theme(colors_json: Str, min: Str) -> Design {
-  design_of(
-    `{"themes": {"t": {"colors": `
-      + colors_json
-      + `}},`
-      + `"checks": {"body": {"kind": "contrast", "text": "ink", "on": ["page"], "min": `
-      + min
-      + "}}}"
-  )
-}
-
 test "the nearest whole color that passes is suggested" {
   // The gray that meets 4.5 exactly is 118.66, which rounds back to the one that fails.
-  advice = advice_for(one_theme(`{"ink": "#777", "page": "#fff"}`, "4.5"))
+  advice = advice_for(design_of(one_theme(`{"ink": "#777", "page": "#fff"}`, "4.5")))
   expect advice.suggestions.map(it => it.message) == [
-    "Darken ink in t by 0.34 points, from #777777 to #767676.",
-    "Darken page in t by 87.79 points, from #ffffff to #060606.",
+    "Darken ink in base by 0.34 points, from #777777 to #767676.",
+    "Darken page in base by 87.79 points, from #ffffff to #060606.",
   ]
   expect json.encode(advice.suggestions[0].change)
-    == `{"themes":{"t":{"colors":{"ink":"#767676"}}},"visions":{},"checks":{}}`
+    == `{"themes":{"base":{"colors":{"ink":"#767676"}}},"visions":{},"checks":{}}`
 }
 
 test "a suggestion's lightness is positive when it lightens, and negative when it darkens" {
-  advice = advice_for(one_theme(`{"ink": "#888", "page": "#333"}`, "4.5"))
+  advice = advice_for(design_of(one_theme(`{"ink": "#888", "page": "#333"}`, "4.5")))
   [ink, page] = advice.suggestions[..] else panic("each color has a suggestion")
   expect ink.to.red > ink.from.red and ink.lightness > 0
   expect page.to.red < page.from.red and page.lightness < 0
@@ -52,7 +40,7 @@ test "an inherited color is adjusted where it's written, or in the theme that fa
 }
 
 test "a background that follows the text is worked out again for each shade" {
-  design = one_theme(`{"ink": "#888", "page": "mix(ink, #fff, 80%)"}`, "4.5")
+  design = design_of(one_theme(`{"ink": "#888", "page": "mix(ink, #fff, 80%)"}`, "4.5"))
   to = advice_for(design).suggestions[0].to
   expect vision.contrast(to, to.mixed_with(hex("#fff"), 80)) >= 4.5
 }
@@ -86,7 +74,7 @@ test "a shade that would break another theme isn't suggested" {
 
 test "nothing is suggested when no lightness helps, or the check can't be measured" {
   colors_json = each(`{"ink": "#0001", "page": "#888"}`, `{"ink": "#000"}`)
-  expect advice_for(one_theme(colors_json, "4.5")) == Advice {}
+  expect advice_for(design_of(one_theme(colors_json, "4.5"))) == Advice {}
 }
 
 test "a search that runs out of effort says so" {
@@ -275,13 +263,14 @@ test "what blends are made from gets only the effort that every failure's other 
 
 test "with no place to try, a search finishes without effort, but blends aren't traced endlessly" {
   // The other theme makes its own color of every blend, and a value inside one isn't a place.
-  var design = one_theme(`{"c0": "fade(#888, 100%)", "ink": "c900", "page": "c900"}`, "4.5")
+  var design =
+    design_of(one_theme(`{"c0": "fade(#888, 100%)", "ink": "c900", "page": "c900"}`, "4.5"))
   for at in 1..=900 {
-    design.themes["t"].colors["c{at}"] = Formula.read("c{at - 1}") else panic("it's a formula")
+    design.themes["base"].colors["c{at}"] = Formula.read("c{at - 1}") else panic("it's a formula")
   }
 
-  heir = `{"themes": {"u": {"parent": "t", "colors": {"c0": "#f00"}}}}`
+  heir = `{"themes": {"u": {"parent": "base", "colors": {"c0": "#f00"}}}}`
   review = Review.of(design.changed_by(json.decode<Change>(heir)))
-  advice = advise(review, List.filled(300, Trial { theme: "t", check: "body" }), effort: 0)
+  advice = advise(review, List.filled(300, Trial { theme: "base", check: "body" }), effort: 0)
   expect advice.first() == Advice {} and advice.last() == Advice { search_finished: false }
 }

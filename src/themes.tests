@@ -1,10 +1,8 @@
 import server/scenarios { anonymous }
 import server/two_worlds
-import ./scenes { contributor, draft_body, log_in, with_family }
+import ./scenes { contributor, draft_body, log_in, with_first_release }
 
 with scenarios
-
-fn with_first_release(scene: fn()) { with_family(_ => scene()) }
 
 test "an app can't tell that there's a draft, even one that's been previewed and refused" {
   change = `{"themes": {"base": {"colors": {"accent": "#2a6fd6"}}, "night": {"parent": "base"}, "poster": null}}`
