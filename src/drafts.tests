@@ -1,6 +1,6 @@
 import tasks
 import server/scenarios { TestClient, anonymous, kill, start }
-import ./samples { line_json, merged, setting }
+import ./samples { line_json, merged_json, setting }
 import ./scenes { contributor, draft_body, log_in, with_release, with_server }
 
 with scenarios
@@ -101,8 +101,8 @@ test "nobody has over 100 drafts" {
 const links_json =
   `{"checks": {"links": {"kind": "contrast", "text": "brand", "on": ["page"], "min": 4.5}}}`
 
-fn with_brand(color: Str, standards_json: Str) -> Text {
-  merged(setting("base", "brand", color), standards_json)
+fn brand_and_standards(color: Str, standards_json: Str) -> Text {
+  merged_json(setting("base", "brand", color), standards_json)
 }
 
 // Ann drafts a pale brand, and the designer adds these checks or visions to make revision 2. The
@@ -111,7 +111,8 @@ fn with_standards_added(standards_json: Str, scene: fn(TestClient, Str)) {
   with_release(line_json, dee => {
     ann = contributor(dee, "ann")
     id = scenes.draft(ann, setting("base", "brand", "#999"))
-    expect scenes.revise(dee, id, 1, with_brand("#999", standards_json)).int_at("revision") == 2
+    expect scenes.revise(dee, id, 1, brand_and_standards("#999", standards_json)).int_at("revision")
+      == 2
     scene(ann, id)
   })
 }
@@ -139,12 +140,12 @@ test "a contributor can't drop, alter or add to the designer's checks, but can d
       `{"checks": {"links": null}}`,
       links_json.replace("4.5", "2"),
       links_json.replace("links", "other"),
-      merged(links_json, `{"checks": {"links": {"theme": "proof"}}}`),
-      merged(links_json, `{"checks": {"links": {"theme": "unknown"}}}`),
-      merged(links_json, `{"checks": {"body": null}}`),
-      merged(links_json, `{"visions": {"same": [[1, 0, 0], [0, 1, 0], [0, 0, 1]]}}`),
+      merged_json(links_json, `{"checks": {"links": {"theme": "proof"}}}`),
+      merged_json(links_json, `{"checks": {"links": {"theme": "unknown"}}}`),
+      merged_json(links_json, `{"checks": {"body": null}}`),
+      merged_json(links_json, `{"visions": {"same": [[1, 0, 0], [0, 1, 0], [0, 0, 1]]}}`),
     ] {
-      reply = scenes.revise(ann, id, 2, with_brand("#555", standards))
+      reply = scenes.revise(ann, id, 2, brand_and_standards("#555", standards))
       expect reply.status() == 403 and reply.text_at("error") == "designer_only"
       expect ann.get("/drafts/{id}").body == saved
     }
@@ -169,7 +170,7 @@ test "a contributor has to keep the designer's null" {
   removal = each(`{"checks": {"body": null}}`, `{"visions": {"gray": null}}`)
   with_standards_added(removal, (ann, id) => {
     expect scenes.revise(ann, id, 2, setting("base", "brand", "#555")).status() == 403
-    expect scenes.revise(ann, id, 2, with_brand("#555", removal)).status() == 200
+    expect scenes.revise(ann, id, 2, brand_and_standards("#555", removal)).status() == 200
   })
 }
 

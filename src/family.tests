@@ -1,10 +1,8 @@
-import ./samples { hex }
+import ./samples { hex, place_at }
 
 fn resolved(themes_json: Str) -> Tables { Family.of(json.decode<Themes>(themes_json)).resolve() }
 
-fn places(names: [Str]) -> List<Place> {
-  names.map(name => Place { theme: name.cut('/').0, color: name.cut('/').1 else "" })
-}
+fn places(names: [Str]) -> List<Place> { names.map(place_at) }
 
 test "an override changes what its theme inherits, and leaves the parent alone" {
   tables = resolved(`

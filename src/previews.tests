@@ -1,5 +1,5 @@
 import server/scenarios { anonymous }
-import ./samples { merged, setting }
+import ./samples { merged_json, setting }
 import ./scenes { contributor, draft, with_family }
 
 with scenarios
@@ -81,7 +81,7 @@ test "each suggestion that's merged into a draft lets it be released, with all e
 
     (index, color) = each((0, "link"), (1, "link"), (2, "page"))
     suggested = "failures.0.suggestions.{index}"
-    mended = merged(change, report.json_at("{suggested}.change"))
+    mended = merged_json(change, report.json_at("{suggested}.change"))
     expect scenes.revise(dee, id, 1, mended).status() == 200
     expect scenes.release(dee, id, 1, revision: 2).status() == 201
 

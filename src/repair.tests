@@ -2,7 +2,7 @@ import random
 import ./drawn
 import ./family { Flaw }
 import ./model { Model }
-import ./samples { design_of, hex, setting }
+import ./samples { design_of, hex, place_at, setting }
 import ./shades
 import ./vision { Score }
 
@@ -14,7 +14,7 @@ fn repair_of(draft: Str, named: List<Text>?) -> Repair? {
 
 // Tries every shade of one place in the model, nearest first.
 fn nearest_that_passes(model: Model, name: Str) -> Score? {
-  (theme, some(color)) = name.cut('/') else panic("that's a place")
+  Place { theme, color } = place_at(name)
   from = hex(model.tables()[theme][color])
   to = try ([from] + shades.of(from)).first_where(shade => {
     model.changed_by(setting(theme, color, shade.text())).failures().is_empty()

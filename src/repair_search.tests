@@ -6,7 +6,7 @@ import ./samples { brand_json, changed, design_of, hex, setting_all }
 
 const plenty = 1_000_000_000
 
-fn in_base(colors: [Str]) -> List<Place> { colors.map(color => Place { theme: "base", color }) }
+fn base_places(colors: [Str]) -> List<Place> { colors.map(color => Place { theme: "base", color }) }
 
 // Also expects the colors to be shades, and to pass.
 fn total_of(review: Review, places: [Place], outcome: Outcome) -> Int? {
@@ -26,14 +26,14 @@ const signals = `{"themes": {"base": {"colors": {"good": "#2da44e", "bad": "#e55
 
 test "two colors that pull against each other both move" {
   review = Review.of(changed(brand_json, signals))
-  expect least_moves(review, in_base(["bad", "brand", "good"]), plenty)
+  expect least_moves(review, base_places(["bad", "brand", "good"]), plenty)
     == Outcome { colors: [hex("#dc4a43"), hex("#1a4fa0"), hex("#00712c")] }
-  expect least_moves(review, in_base(["good"]), plenty) == Outcome { colors: none }
+  expect least_moves(review, base_places(["good"]), plenty) == Outcome { colors: none }
 }
 
 test "a search that's cut short says so, and gives the best that it has" {
   review = Review.of(changed(brand_json, signals))
-  places = in_base(["bad", "good", "page"])
+  places = base_places(["bad", "good", "page"])
   var stages = List<(Bool, Bool)>(), best = Int.max_value(), effort = 100
   while effort < plenty and stages.last() != (true, true) {
     outcome = least_moves(review, places, effort)
@@ -64,8 +64,8 @@ test "the total is the least of any combination of shades that passes a review" 
   set_time_limit(120s)
   var rng = random.new(seed)
   review = Review.of(changed(drawn.first_change, drawn.tied_colors(edit rng))) catch _ { return }
-  var places =
-    in_base(["ink", "page", "spare"]) + ["ink", "page"].map(color => Place { theme: "dark", color })
+  var places = base_places(["ink", "page", "spare"])
+    + ["ink", "page"].map(color => Place { theme: "dark", color })
   rng.shuffle(edit places)
   places.truncate(rng.between(1, 5))
 
@@ -131,7 +131,7 @@ test "one move that mends a check is found, however many other places have a par
   checks = json.object().object("checks", json.object().object("body", body.put("min", 12)))
   review = Review.of(changed(setting_all("base", colors.finish()), checks.finish()))
 
-  places = in_base((["text", "page"] + layers).map(it => it[..]))
+  places = base_places((["text", "page"] + layers).map(it => it[..]))
   expect total_of(review, places, least_moves(review, places, 10_000_000)) is not none
 }
 
@@ -146,7 +146,7 @@ test "a repair is found where every color has to move a long way before any of t
     }
   }
 
-  (review, places) = (Review.of(design), in_base(names))
+  (review, places) = (Review.of(design), base_places(names))
   expect total_of(review, places, least_moves(review, places, 30_000_000)) is not none
 }
 
@@ -159,14 +159,14 @@ test "one group with no repair means none at all, which is only certain once it'
     }
     `)))
 
-  places = signal_places + in_base(["mist", "haze"])
+  places = signal_places + base_places(["mist", "haze"])
   expect least_moves(review, places, plenty) == Outcome { colors: none }
   expect least_moves(review, places, 20_000_000) == Outcome { colors: none, is_finished: false }
 }
 
 test "with a page that ties the others together, the total is the least over all of its shades" {
   page = Place { theme: "sepia", color: "page" }
-  others = in_base(["bad", "brand", "good"])
+  others = base_places(["bad", "brand", "good"])
   design = changed(brand_json, signals).changed_by(Change.setting(others[1], hex("#2f81f7")))
   totals = ([Shade { color: hex("#f4ecd8") }] + shades_of(hex("#f4ecd8"))).filter_map(shade => {
     moved = Review.of(design.changed_by(Change.setting(page, shade.color)))

@@ -1,13 +1,13 @@
 import tasks
 import server/scenarios { Reply, TestClient, anonymous }
 import ./design { Change }
-import ./samples { brand_json, one_theme, setting, setting_all }
+import ./samples { brand_json, merged_json, one_theme, setting, setting_all }
 import ./scenes { contributor, draft }
 
 with scenarios
 
 // Passes the designer and a contributor to the scene.
-fn with_brand(scene: fn(TestClient, TestClient)) {
+fn with_brand_family(scene: fn(TestClient, TestClient)) {
   scenes.with_release(brand_json, dee => scene(dee, contributor(dee, "ann")))
 }
 
@@ -47,7 +47,7 @@ fn expect_draft(reader: TestClient, id: Str, revision: Int, change_json: Str) {
 }
 
 test "one adjustment mends four failures, and is seen, saved and released in three steps" {
-  with_brand((dee, ann) => {
+  with_brand_family((dee, ann) => {
     id = draft(ann, setting("base", "brand", "#2f81f7"))
     expect ann.get("/drafts/{id}/report").int_at("failure_count") == 4
     shown = ann.get("/drafts/{id}/repair")
@@ -72,7 +72,7 @@ test "one adjustment mends four failures, and is seen, saved and released in thr
 }
 
 test "two colors that pull against each other have to move together" {
-  with_brand((_, ann) => {
+  with_brand_family((_, ann) => {
     id = draft(ann, setting_all("base", `{"good": "#2da44e", "bad": "#e5534b"}`))
     expect moves(ann.get("/drafts/{id}/repair"))
       == ["18.14", "base/bad #dc4a43 -2.58", "base/good #00712c -15.56"]
@@ -88,7 +88,7 @@ test "two colors that pull against each other have to move together" {
 }
 
 test "colors that aren't tied together move as they would alone, and pages may be named too" {
-  with_brand((_, ann) => {
+  with_brand_family((_, ann) => {
     id = draft(
       ann,
       setting_all("base", `{"good": "#2da44e", "brand": "#2f81f7", "bad": "#e5534b"}`),
@@ -108,7 +108,7 @@ test "colors that aren't tied together move as they would alone, and pages may b
 }
 
 test "places that are named move in place of those that the draft sets" {
-  with_brand((dee, ann) => {
+  with_brand_family((dee, ann) => {
     id = draft(ann, setting("sepia", "page", "#d8ccb0"))
     expect moves(ann.get("/drafts/{id}/repair")) == ["3.78", "sepia/page #e5d8bc 3.78"]
     expect moves(ann.get("/drafts/{id}/repair?adjust=base/good,base/brand,base/bad"))
@@ -116,12 +116,12 @@ test "places that are named move in place of those that the draft sets" {
 
     expect post(dee, id, adjust: ["base/good", "base/brand", "base/bad"]).status() == 200
     moved = setting_all("base", `{"bad": "#c52727", "brand": "#104696"}`)
-    expect_draft(ann, id, 2, samples.merged(setting("sepia", "page", "#d8ccb0"), moved))
+    expect_draft(ann, id, 2, merged_json(setting("sepia", "page", "#d8ccb0"), moved))
   })
 }
 
 test "a formula is never replaced, but follows the color that it blends" {
-  with_brand((_, ann) => {
+  with_brand_family((_, ann) => {
     id = draft(ann, setting("base", "link", "mix(brand, page, 30%)"))
     expect_none_exists(ann.get("/drafts/{id}/repair"))
     expect moves(ann.get("/drafts/{id}/repair?adjust=base/brand"))
@@ -136,14 +136,14 @@ test "a formula is never replaced, but follows the color that it blends" {
 }
 
 test "a translucent color keeps its opacity" {
-  with_brand((_, ann) => {
+  with_brand_family((_, ann) => {
     id = draft(ann, setting("base", "tint", "#1a4fa060"))
     expect moves(ann.get("/drafts/{id}/repair")) == ["18.13", "base/tint #4f86dc60 18.13"]
   })
 }
 
 test "a draft that passes has a repair with no adjustments" {
-  with_brand((_, ann) => {
+  with_brand_family((_, ann) => {
     id = draft(ann, setting("base", "brand", "#123c80"))
     expect moves(ann.get("/drafts/{id}/repair")) == ["0.00"]
     expect moves(ann.get("/drafts/{id}/repair?adjust=")) == ["0.00"]
@@ -154,14 +154,14 @@ test "a draft that passes has a repair with no adjustments" {
 }
 
 test "a partial repair is never offered" {
-  with_brand((_, ann) => {
+  with_brand_family((_, ann) => {
     id = draft(ann, setting_all("base", `{"brand": "#2f81f7", "good": null}`))
     expect_none_exists(ann.get("/drafts/{id}/repair"))
   })
 }
 
 test "a flaw is refused before a bad place" {
-  with_brand((dee, ann) => {
+  with_brand_family((dee, ann) => {
     id = draft(ann, setting("base", "brand", "good"))
     follows = `{"themes": {"base": {"colors": {"good": "link"}}}}`
     expect scenes.release(dee, draft(dee, follows), 1).status() == 201
@@ -174,11 +174,11 @@ test "a flaw is refused before a bad place" {
 }
 
 test "only the author or the designer saves a repair, of what they saw, and its checks stay" {
-  with_brand((dee, ann) => {
+  with_brand_family((dee, ann) => {
     stricter =
       `{"checks": {"links": {"kind": "contrast", "text": "link", "on": ["page"], "min": 7}}}`
     id = draft(ann, setting("base", "brand", "#2f81f7"))
-    revised = samples.merged(stricter, setting("base", "brand", "#2f81f7"))
+    revised = merged_json(stricter, setting("base", "brand", "#2f81f7"))
     expect scenes.revise(dee, id, 1, revised).status() == 200
 
     bob = contributor(dee, "bob")
@@ -194,12 +194,12 @@ test "only the author or the designer saves a repair, of what they saw, and its 
     expect_draft(ann, id, 2, revised)
 
     expect post(ann, id, 2).status() == 200
-    expect_draft(ann, id, 3, samples.merged(stricter, setting("base", "brand", "#004aa7")))
+    expect_draft(ann, id, 3, merged_json(stricter, setting("base", "brand", "#004aa7")))
   })
 }
 
 test "of a repair and an edit that race, one is refused, and the other is saved whole" {
-  with_brand((dee, ann) => {
+  with_brand_family((dee, ann) => {
     id = draft(ann, setting("base", "brand", "#2f81f7"))
     edited = setting("sepia", "page", "#d8ccb0")
     statuses = simulate(only: [], () => tasks.map_index(2, i => match i {
@@ -214,7 +214,7 @@ test "of a repair and an edit that race, one is refused, and the other is saved 
 }
 
 test "whatever fails, a repair that's retried under its key is saved once" {
-  with_brand((_, ann) => {
+  with_brand_family((_, ann) => {
     id = draft(ann, setting_all("base", `{"good": "#2da44e", "bad": "#e5534b"}`))
     keyed = ann.with_header("idempotency-key", "repair-{id}")
     reply = simulate(() => post(keyed, id))

@@ -1,5 +1,5 @@
 import server/scenarios { Reply, TestClient, anonymous }
-import ./samples { body_check, line_json, setting, setting_all }
+import ./samples { body_check, line_json, merged_json, setting, setting_all }
 import ./scenes { draft, log_in, with_release, with_server }
 
 with scenarios
@@ -128,11 +128,11 @@ test "a check that's narrowed is lifted from the themes that it no longer covers
 test "a report counts every failure, and describes the first 100 of those it's narrowed to" {
   var change: Text = `{}`
   for theme in ["a", "b", "c"] {
-    change = samples.merged(change, setting_all(theme, `{"ink": "#777", "page": "#fff"}`))
+    change = merged_json(change, setting_all(theme, `{"ink": "#777", "page": "#fff"}`))
   }
 
   for number in 0..40 {
-    change = samples.merged(change, body_check("4.5").replace("body", "body{number}"))
+    change = merged_json(change, body_check("4.5").replace("body", "body{number}"))
   }
 
   with_server(() => {
@@ -156,7 +156,7 @@ fn suggested(report: Reply) -> List<Text> {
 
 // Red inherits this formula for its link, and has a brand of its own.
 fn two_brands(link: Str) -> Text {
-  samples.merged(setting("base", "link", link), `
+  merged_json(setting("base", "link", link), `
     {
       "themes": {
         "base": {"colors": {"page": "#fff", "brand": "#1a4fa0"}},
@@ -171,7 +171,7 @@ fn two_brands(link: Str) -> Text {
 fn release_as_suggested(designer: TestClient, change: Str) -> Reply {
   id = draft(designer, change)
   report = designer.get("/drafts/{id}/report")
-  mended = samples.merged(change, report.json_at("failures.0.suggestions.0.change"))
+  mended = merged_json(change, report.json_at("failures.0.suggestions.0.change"))
   expect scenes.revise(designer, id, 1, mended).status() == 200
   expect scenes.release(designer, id, 1, revision: 2).status() == 201
   report
@@ -193,7 +193,7 @@ test "a reference is replaced only once no theme inherits another color by it" {
     expect suggested(dee.get("/drafts/{draft(dee, change)}/report"))
       == ["Darken brand in base by 1.58 points, from #3b78e0 to #3673db."]
 
-    with_own_link = samples.merged(change, setting("red", "link", "brand"))
+    with_own_link = merged_json(change, setting("red", "link", "brand"))
     expect suggested(dee.get("/drafts/{draft(dee, with_own_link)}/report")) == [
       "Darken brand in base by 1.58 points, from #3b78e0 to #3673db.",
       "Darken link in base by 1.58 points, from #3b78e0 to #3673db.",
@@ -218,7 +218,7 @@ test "a blend is mended by a color that it's made from, however many steps away"
     }}}}
     `
 
-  with_release(samples.merged(hover_json, each(`{}`, further)), dee => {
+  with_release(merged_json(hover_json, each(`{}`, further)), dee => {
     report = release_as_suggested(dee, setting("light", "accent", "#0969da"))
     expect report.json_at("failures.0.measurements.0.measured") == "3.97"
     expect suggested(report) == ["Darken accent in light by 3.46 points, from #0969da to #005fca."]

@@ -1,11 +1,19 @@
-// Short ways for tests to write their values.
+// Short ways for tests to write their values, and to read what the program tells a person.
 import json
+import ./advice { Advice }
 import ./color { Color }
 import ./design { Change, Design }
+import ./family { Place }
 import ./formula { Formula }
 import ./vision { Matrix }
 
 pub fn hex(text: Str) -> Color { Color.read(text) else panic("that isn't a color") }
+
+// Reads a place such as "base/ink".
+pub fn place_at(name: Str) -> Place {
+  (theme, some(color)) = name.cut('/') else panic("that isn't a place")
+  Place { theme, color }
+}
 
 // From Machado, Oliveira and Fernandes (2009), at full severity.
 pub const deuteranopia: Matrix = [
@@ -32,6 +40,20 @@ pub fn setting(theme: Str, color: Str, formula: Str) -> Text {
   setting_all(theme, json.object().put(color, formula).finish())
 }
 
+// A change with another merged into it, member by member.
+pub fn merged_json(change_json: Str, added_json: Str) -> Text {
+  merged_trees(json.decode<json.Tree>(change_json), json.decode<json.Tree>(added_json)).json()
+}
+
+fn merged_trees(take own: json.Tree, added: json.Tree) -> json.Tree {
+  if own is not :object(_) or added is not :object(_) { return added }
+  for name, value in json.decode<Map<Text, json.Tree>>(added.json()) {
+    _ = own.put(name, merged_trees(own.get(name) else :null, value))
+  }
+
+  own
+}
+
 // A change with one check, "body", which holds ink on page to `min`.
 pub fn body_check(min: Str) -> Text {
   `{"checks": {"body": {"kind": "contrast", "text": "ink", "on": ["page"], "min": ` + min + "}}}"
@@ -39,7 +61,7 @@ pub fn body_check(min: Str) -> Text {
 
 // A whole family, with that check and one theme, "base".
 pub fn one_theme(colors_json: Str, min: Str) -> Text {
-  merged(setting_all("base", colors_json), body_check(min))
+  merged_json(setting_all("base", colors_json), body_check(min))
 }
 
 // A family that passes its checks. Only "print" and its child are held to the stricter one.
@@ -107,16 +129,16 @@ pub const brand_json = `
   }
   `
 
-// A change with a suggestion's change merged into it, member by member.
-pub fn merged(change_json: Str, suggested_json: Str) -> Text {
-  merged_trees(json.decode<json.Tree>(change_json), json.decode<json.Tree>(suggested_json)).json()
+pub data Told { direction: Text, place: Place, to: Text }
+
+// What a person learns from an adjustment's message alone.
+pub fn told_by(message: Str) -> Told {
+  [direction, color, "in", theme, "by", _, "points,", "from", _, "to", to] =
+    message.words().list()[..] else panic("that isn't an adjustment")
+  Told { direction, place: Place { theme, color }, to: to.trim_suffix(".") }
 }
 
-fn merged_trees(take own: json.Tree, added: json.Tree) -> json.Tree {
-  if own is not :object(_) or added is not :object(_) { return added }
-  for name, value in json.decode<Map<Text, json.Tree>>(added.json()) {
-    _ = own.put(name, merged_trees(own.get(name) else :null, value))
-  }
-
-  own
+// The places of its suggestions, such as "base/ink".
+pub fn suggested_places(advice: Advice) -> List<Text> {
+  advice.suggestions.map(it => told_by(it.message).place.text())
 }

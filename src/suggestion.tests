@@ -4,7 +4,9 @@ import ./design { Design }
 import ./drawn
 import ./formula { Formula }
 import ./model { Model }
-import ./samples { design_of, hex, merged, one_theme, setting, sound_but }
+import ./samples {
+  design_of, hex, merged_json, one_theme, place_at, setting, sound_but, suggested_places, told_by,
+}
 
 fn advice_for(design: Design, effort: Int = 1_000_000) -> Advice {
   review = Review.of(design)
@@ -13,6 +15,10 @@ fn advice_for(design: Design, effort: Int = 1_000_000) -> Advice {
 
 fn advice_on(review: Review, trial: Trial, effort: Int = 1_000_000) -> Advice {
   advise(review, [trial], effort)[0]
+}
+
+fn directions(advice: Advice) -> List<Text> {
+  advice.suggestions.map(it => told_by(it.message).direction)
 }
 
 test "the nearest whole color that passes is suggested" {
@@ -35,8 +41,8 @@ test "a suggestion's lightness is positive when it lightens, and negative when i
 
 test "an inherited color is adjusted where it's written, or in the theme that fails" {
   advice = advice_for(sound_but("base", "accent", "#2a6fd6"))
-  expect advice.suggestions.map(it => it.message.cut_text(" by ").0)
-    == ["Darken accent in base", "Darken link in sepia", "Lighten page in sepia"]
+  expect suggested_places(advice) == ["base/accent", "sepia/link", "sepia/page"]
+  expect directions(advice) == ["Darken", "Darken", "Lighten"]
 }
 
 test "a background that follows the text is worked out again for each shade" {
@@ -53,8 +59,8 @@ test "a layer that shows through another is adjusted too" {
     }
     `)
 
-  expect advice_for(design).suggestions.map(it => it.message.cut_text(" by ").0)
-    == ["Lighten page in t"]
+  advice = advice_for(design)
+  expect suggested_places(advice) == ["t/page"] and directions(advice) == ["Lighten"]
 }
 
 test "a shade that would break another theme isn't suggested" {
@@ -104,9 +110,8 @@ test "the first shade that mends the family is the one suggested" (accent: Color
 
 // The change that a person would write, from a message's words alone.
 fn change_told_by(message: Str) -> Text {
-  [_, color, "in", theme, "by", _, "points,", "from", _, "to", to] =
-    message.words().list()[..] else panic("that isn't a suggestion")
-  setting(theme, color, to.trim_suffix("."))
+  told = told_by(message)
+  setting(told.place.theme, told.place.color, told.to)
 }
 
 test "in the model, a suggestion that's merged into its draft mends its check and breaks no other" (
@@ -120,9 +125,9 @@ test "in the model, a suggestion that's merged into its draft mends its check an
     if rng.choice(review.failed) is some(trial) {
       others = model.changed_by(draft).failures().filter(it => it != "{trial.theme} {trial.check}")
       for it in advice_on(review, trial).suggestions {
-        mended = model.changed_by(merged(draft, json.encode(it.change)))
+        mended = model.changed_by(merged_json(draft, json.encode(it.change)))
         expect mended.failures().all(failure => others.has(failure))
-        expect model.changed_by(merged(draft, change_told_by(it.message))) == mended
+        expect model.changed_by(merged_json(draft, change_told_by(it.message))) == mended
         expect it.message.ends_with(" from {it.from} to {it.to}.") and it.to.alpha == it.from.alpha
         expect it.message.starts_with("Lighten")
           == (vision.oklab(it.to).0 > vision.oklab(it.from).0)
@@ -148,21 +153,16 @@ test "each plain color that has a shade that mends the check in the model gets a
     }))
 
     advice = advice_for(design_of(draft))
-    adjusted = advice.suggestions.map(it => copy it.message.words().list()[1])
-    expect advice.search_finished and adjusted.sorted() == menders.sorted()
+    expect advice.search_finished
+    expect suggested_places(advice).sorted() == menders.map(color => "base/{color}").sorted()
   }
-}
-
-fn place_told_by(message: Str) -> Text {
-  [_, color, "in", theme, ..] = message.words().list()[..] else panic("that isn't a suggestion")
-  "{theme}/{color}"
 }
 
 test "in the model, every theme that gets a suggested color had the one that it replaces" (
   seed: u64,
 ) {
   var rng = random.new(seed)
-  draft = merged(drawn.first_change, drawn.tied_colors(edit rng))
+  draft = merged_json(drawn.first_change, drawn.tied_colors(edit rng))
   review = Review.of(design_of(draft)) catch _ { return }
   trial = rng.choice(review.failed) else return
   model = Model {}.changed_by(draft)
@@ -170,7 +170,7 @@ test "in the model, every theme that gets a suggested color had the one that it 
     mended = model.changed_by(json.encode(it.change))
     for theme, table in model.tables() {
       for color, before in table {
-        if mended.defined_at("{theme}/{color}") == place_told_by(it.message) {
+        if mended.defined_at("{theme}/{color}") == told_by(it.message).place.text() {
           expect before == it.from.text()
         }
       }
@@ -179,10 +179,10 @@ test "in the model, every theme that gets a suggested color had the one that it 
 }
 
 // Reviews the whole family with each shade of this place.
-fn can_mend(review: Review, trial: Trial, place: Str) -> Bool {
-  (theme, some(color)) = place.cut('/') else panic("that isn't a place")
-  shades.of(review.tables[theme][color]).any(shade => {
-    tried = review.design.changed_by(Change.setting(Place { theme, color }, shade))
+fn can_mend(review: Review, trial: Trial, name: Str) -> Bool {
+  place = place_at(name)
+  shades.of(review.tables[place.theme][place.color]).any(shade => {
+    tried = review.design.changed_by(Change.setting(place, shade))
     Review.of(tried).failed.all(it => it != trial and review.failed.has(it))
   })
 }
@@ -201,7 +201,7 @@ test "each place that the model lists gets a suggestion in its turn, if it can m
 
     advice = advice_on(review, trial)
     expect advice.search_finished
-    expect advice.suggestions.map(it => place_told_by(it.message))
+    expect suggested_places(advice)
       == model.places_to_suggest(trial.theme, trial.check).filter(it => can_mend(review, trial, it))
   }
 }
@@ -222,7 +222,7 @@ test "what a blend is made from comes last, by theme and then color, and each pl
     }
     `)
 
-  expect advice_for(design).suggestions.map(it => place_told_by(it.message))
+  expect suggested_places(advice_for(design))
     == ["a-b/ink", "a/page", "a-b/page", "a/Z", "a/z", "a-b/b"]
 }
 
@@ -244,7 +244,7 @@ test "what blends are made from gets only the effort that every failure's other 
   var stages = List<Text>()
   for effort in 0..20_000 by 250 {
     told = advise(review, review.failed, effort).map(advice => {
-      places = advice.suggestions.map(it => place_told_by(it.message)).join(" ")
+      places = suggested_places(advice).join(" ")
       if advice.search_finished { places } else { "{places}..." }
     })
 
