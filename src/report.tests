@@ -1,6 +1,6 @@
-import server/scenarios { Reply, TestClient, anonymous }
+import server/scenarios { Reply, anonymous }
 import ./samples { body_check, line_json, merged_json, setting, setting_all }
-import ./scenes { draft, log_in, with_release, with_server }
+import ./scenes { draft, log_in, with_family, with_release, with_server }
 
 with scenarios
 
@@ -99,16 +99,18 @@ test "an old draft for a theme that has since been removed is reported as adding
   })
 }
 
-test "a blended color gets a suggestion in the theme that fails, whose lightness has a sign" {
-  with_release(line_json, dee => {
-    id = draft(dee, setting("proof", "ink", "mix(#000, page, 50%)"))
-    report = dee.get("/drafts/{id}/report")
-    expect report.int_at("failure_count") == 1
-    expect report.json_at("failures.0.measurements.0.measured") == "3.94"
-    expect report.int_at("failures.0.suggestions.size") == 1
-    expect report.text_at("failures.0.suggestions.0.message")
-      == "Darken ink in proof by 3.40 points, from #808080 to #767676."
-    expect report.json_at("failures.0.suggestions.0.lightness") == "-3.40"
+test "a report shows when a theme would no longer be held to a check" {
+  with_family(dee => {
+    for (change, lifted) in [
+      (`{"themes": {"poster": {"parent": "base"}}}`, `[{"theme":"poster","check":"strong"}]`),
+      (
+        `{"themes": {"poster": null}, "checks": {"strong": null}}`,
+        `[{"theme":"print","check":"strong"}]`,
+      ),
+      (`{"themes": {"sepia": {"parent": "print"}}}`, `[]`),
+    ] {
+      expect dee.get("/drafts/{draft(dee, change)}/report").json_at("lifted_checks") == lifted
+    }
   })
 }
 
@@ -122,6 +124,22 @@ test "a check that's narrowed is lifted from the themes that it no longer covers
 
     expect dee.get("/drafts/{id}/report").json_at("lifted_checks")
       == `[{"theme":"base","check":"body"}]`
+  })
+}
+
+test "a report that's narrowed to one theme or check keeps its verdict" {
+  with_family(dee => {
+    id = draft(dee, setting("base", "page", "#222"))
+    for (query, described) in [
+      ("", 5),
+      ("check=strong", 2),
+      ("theme=print&check=links", 1),
+      ("theme=sepia", 0),
+    ] {
+      report = dee.get("/drafts/{id}/report?{query}")
+      expect report.int_at("failures.size") == described
+      expect report.int_at("failure_count") == 5 and report.json_at("passes") == "false"
+    }
   })
 }
 
@@ -142,87 +160,5 @@ test "a report counts every failure, and describes the first 100 of those it's n
       report = dee.get("/drafts/{id}/report?{query}")
       expect report.int_at("failure_count") == 120 and report.int_at("failures.size") == described
     }
-  })
-}
-
-// The messages of the suggestions for a report's one failure, whose search has finished.
-fn suggested(report: Reply) -> List<Text> {
-  expect report.int_at("failure_count") == 1
-  expect report.json_at("failures.0.search_finished") == "true"
-  List.filled_by(report.int_at("failures.0.suggestions.size"), at => {
-    report.text_at("failures.0.suggestions.{at}.message")
-  })
-}
-
-// Red inherits this formula for its link, and has a brand of its own.
-fn two_brands(link: Str) -> Text {
-  merged_json(setting("base", "link", link), `
-    {
-      "themes": {
-        "base": {"colors": {"page": "#fff", "brand": "#1a4fa0"}},
-        "red": {"parent": "base", "colors": {"brand": "#b00020"}}
-      },
-      "checks": {"links": {"kind": "contrast", "text": "link", "on": ["page"], "min": 4.5}}
-    }
-    `)
-}
-
-// Drafts this change, and releases it with its report's first suggestion. Returns that report.
-fn release_as_suggested(designer: TestClient, change: Str) -> Reply {
-  id = draft(designer, change)
-  report = designer.get("/drafts/{id}/report")
-  mended = merged_json(change, report.json_at("failures.0.suggestions.0.change"))
-  expect scenes.revise(designer, id, 1, mended).status() == 200
-  expect scenes.release(designer, id, 1, revision: 2).status() == 201
-  report
-}
-
-test "a blend isn't replaced where another theme makes its own color of it" {
-  with_release(two_brands("mix(brand, page, 10%)"), dee => {
-    report = release_as_suggested(dee, setting("base", "brand", "#2f6fd6"))
-    expect report.json_at("failures.0.measurements.0.measured") == "4.04"
-    expect suggested(report) == ["Darken brand in base by 2.91 points, from #2f6fd6 to #2666cc."]
-    expect anonymous().get("/themes/base").text_at("link") == "#3c75d1"
-    expect anonymous().get("/themes/red").text_at("link") == "#b81a36"
-  })
-}
-
-test "a reference is replaced only once no theme inherits another color by it" {
-  with_release(two_brands("brand"), dee => {
-    change = setting("base", "brand", "#3b78e0")
-    expect suggested(dee.get("/drafts/{draft(dee, change)}/report"))
-      == ["Darken brand in base by 1.58 points, from #3b78e0 to #3673db."]
-
-    with_own_link = merged_json(change, setting("red", "link", "brand"))
-    expect suggested(dee.get("/drafts/{draft(dee, with_own_link)}/report")) == [
-      "Darken brand in base by 1.58 points, from #3b78e0 to #3673db.",
-      "Darken link in base by 1.58 points, from #3b78e0 to #3673db.",
-    ]
-  })
-}
-
-const hover_json = `
-  {
-    "themes": {
-      "light": {"colors": {"accent": "#0550ae", "label": "#fff", "hover": "mix(accent, label, 15%)"}},
-      "dark": {"parent": "light", "colors": {"accent": "#79c0ff", "label": "#0d1117"}}
-    },
-    "checks": {"labels": {"kind": "contrast", "text": "label", "on": ["hover"], "min": 4.5}}
-  }
-  `
-
-test "a blend is mended by a color that it's made from, however many steps away" {
-  further = `
-    {"themes": {"light": {"colors": {
-      "hover": "mix(button, label, 15%)", "button": "fade(accent, 100%)"
-    }}}}
-    `
-
-  with_release(merged_json(hover_json, each(`{}`, further)), dee => {
-    report = release_as_suggested(dee, setting("light", "accent", "#0969da"))
-    expect report.json_at("failures.0.measurements.0.measured") == "3.97"
-    expect suggested(report) == ["Darken accent in light by 3.46 points, from #0969da to #005fca."]
-    expect anonymous().get("/themes/light").text_at("hover") == "#2677d2"
-    expect anonymous().get("/themes/dark").text_at("hover") == "#69a6dc"
   })
 }

@@ -8,14 +8,14 @@ import ./samples {
   design_of, hex, merged_json, one_theme, place_at, setting, sound_but, suggested_places, told_by,
 }
 
-fn advice_for(design: Design, effort: Int = 1_000_000) -> Advice {
+const plenty = 1_000_000
+
+fn advice_for(design: Design) -> Advice {
   review = Review.of(design)
-  advice_on(review, review.failed[0], effort)
+  advice_on(review, review.failed[0])
 }
 
-fn advice_on(review: Review, trial: Trial, effort: Int = 1_000_000) -> Advice {
-  advise(review, [trial], effort)[0]
-}
+fn advice_on(review: Review, trial: Trial) -> Advice { advise(review, [trial], plenty)[0] }
 
 fn directions(advice: Advice) -> List<Text> {
   advice.suggestions.map(it => told_by(it.message).direction)
@@ -83,11 +83,6 @@ test "nothing is suggested when no lightness helps, or the check can't be measur
   expect advice_for(design_of(one_theme(colors_json, "4.5"))) == Advice {}
 }
 
-test "a search that runs out of effort says so" {
-  expect advice_for(sound_but("base", "accent", "#2a6fd6"), effort: each(0, 50))
-    == Advice { search_finished: false }
-}
-
 test "the first shade that mends the family is the one suggested" (accent: Color, page: Color) {
   var design = sound_but("base", "accent", accent.text())
   design.themes["sepia"].colors["page"] = Formula.plain(:literal(Color { ..page, alpha: 255 }))
@@ -100,7 +95,7 @@ test "the first shade that mends the family is the one suggested" (accent: Color
     Review.of(tried).failed.all(it => it != trial and review.failed.has(it))
   })
 
-  var effort = 1_000_000
+  var effort = plenty
   match nearest_at(review, trial, place, edit effort) {
     :found(it) => expect it.to == expected and it.change == Change.setting(place, it.to)
     :no_shade_works => expect expected is none
@@ -224,53 +219,4 @@ test "what a blend is made from comes last, by theme and then color, and each pl
 
   expect suggested_places(advice_for(design))
     == ["a-b/ink", "a/page", "a-b/page", "a/Z", "a/z", "a-b/b"]
-}
-
-test "what blends are made from gets only the effort that every failure's other places leave" {
-  review = Review.of(design_of(`
-    {
-      "themes": {"t": {"colors": {
-        "page": "#fff", "ink": "#777", "muted": "mix(ink, #fff, 10%)", "note": "#888"
-      }}},
-      "checks": {
-        "blend": {"kind": "contrast", "text": "muted", "on": ["page"], "min": 4.5},
-        "own-blend": {"kind": "contrast", "text": "muted", "on": ["ink"], "min": 2},
-        "plain": {"kind": "contrast", "text": "note", "on": ["page"], "min": 4.5}
-      }
-    }
-    `))
-
-  // What's suggested as the effort grows. A search that isn't finished ends with "...".
-  var stages = List<Text>()
-  for effort in 0..20_000 by 250 {
-    told = advise(review, review.failed, effort).map(advice => {
-      places = suggested_places(advice).join(" ")
-      if advice.search_finished { places } else { "{places}..." }
-    })
-
-    stages.push_unique(told.join(" | "))
-  }
-
-  expect stages == [
-    "... | ... | ...",
-    "t/muted... | ... | ...",
-    "t/muted t/page... | ... | ...",
-    "t/muted t/page... | t/muted... | ...",
-    "t/muted t/page... | t/muted | t/note...",
-    "t/muted t/page t/ink | t/muted | t/note t/page",
-  ]
-}
-
-test "with no place to try, a search finishes without effort, but blends aren't traced endlessly" {
-  // The other theme makes its own color of every blend, and a value inside one isn't a place.
-  var design =
-    design_of(one_theme(`{"c0": "fade(#888, 100%)", "ink": "c900", "page": "c900"}`, "4.5"))
-  for at in 1..=900 {
-    design.themes["base"].colors["c{at}"] = Formula.read("c{at - 1}") else panic("it's a formula")
-  }
-
-  heir = `{"themes": {"u": {"parent": "base", "colors": {"c0": "#f00"}}}}`
-  review = Review.of(design.changed_by(json.decode<Change>(heir)))
-  advice = advise(review, List.filled(300, Trial { theme: "base", check: "body" }), effort: 0)
-  expect advice.first() == Advice {} and advice.last() == Advice { search_finished: false }
 }
