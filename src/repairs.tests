@@ -1,7 +1,7 @@
 import tasks
 import server/scenarios { Reply, TestClient, anonymous }
 import ./design { Change }
-import ./samples { brand_json, merged_json, one_theme, setting, setting_all }
+import ./samples { brand_json, merged_json, one_theme, pure_blues, setting, setting_all, told_by }
 import ./scenes { contributor, draft }
 
 with scenarios
@@ -225,30 +225,6 @@ test "whatever fails, a repair that's retried under its key is saved once" {
   })
 }
 
-test "a pure blue stays pure when it's darkened, by a suggestion or a repair" {
-  (ink, page, min, darker) = each(
-    ("#0000ee", "#ddd", "7", "#0000eb"),
-    ("#0000ff", "#f4ecd8", "7.5", "#0000f9"),
-    ("#000080", "#888", "4.6", "#00007b"),
-  )
-
-  scenes.with_server(() => {
-    dee = scenes.log_in("dee")
-    id = draft(dee, one_theme(json.object().put("ink", ink).put("page", page).finish(), min))
-    report = dee.get("/drafts/{id}/report")
-    to = report.text_at("failures.0.suggestions.0.to")
-
-    // The shades are a little further apart than the blues, so this one may be the next.
-    expect to == darker or (darker == "#0000eb" and to == "#0000ea")
-    if page == "#ddd" {
-      expect report.text_at("failures.0.suggestions.1.to") == "#dfdfdf"
-    }
-
-    expect post(dee, id, based_on: 0, adjust: ["base/ink"]).status() == 200
-    expect dee.get("/drafts/{id}").text_at("change.themes.base.colors.ink") == to
-  })
-}
-
 test "a light page is turned dark if it's the only place that may move" {
   scenes.with_server(() => {
     dee = scenes.log_in("dee")
@@ -260,12 +236,21 @@ test "a light page is turned dark if it's the only place that may move" {
   })
 }
 
-test "a slightly lighter pure blue stays vivid, in a suggestion or a repair" {
+test "a pure blue stays vivid in a repair" {
+  (family, message) = each(pure_blues())
+  scenes.with_server(() => {
+    dee = scenes.log_in("dee")
+    id = draft(dee, family)
+    expect messages(post(dee, id, based_on: 0, adjust: ["base/ink"])) == [message]
+    expect dee.get("/drafts/{id}").text_at("change.themes.base.colors.ink") == told_by(message).to
+  })
+}
+
+test "a pure blue on black is lightened, though the page may move too" {
   scenes.with_server(() => {
     dee = scenes.log_in("dee")
     id = draft(dee, one_theme(`{"ink": "#0000ff", "page": "#000"}`, "2.5"))
-    lighter = "Lighten ink in base by 0.43 points, from #0000ff to #000dff."
-    expect dee.get("/drafts/{id}/report").text_at("failures.0.suggestions.0.message") == lighter
-    expect messages(dee.get("/drafts/{id}/repair")) == [lighter]
+    expect messages(dee.get("/drafts/{id}/repair"))
+      == ["Lighten ink in base by 0.43 points, from #0000ff to #000dff."]
   })
 }

@@ -129,6 +129,29 @@ pub const brand_json = `
   }
   `
 
+// Families whose pure blue ink fails, each with the adjustment that mends it. A darker blue stays
+// pure, and a slightly lighter one stays vivid.
+pub fn pure_blues() -> List<(Text, Text)> {
+  [
+    (
+      one_theme(`{"ink": "#0000ee", "page": "#ddd"}`, "7"),
+      "Darken ink in base by 0.55 points, from #0000ee to #0000ea.",
+    ),
+    (
+      one_theme(`{"ink": "#0000ff", "page": "#f4ecd8"}`, "7.5"),
+      "Darken ink in base by 0.81 points, from #0000ff to #0000f9.",
+    ),
+    (
+      one_theme(`{"ink": "#000080", "page": "#888"}`, "4.6"),
+      "Darken ink in base by 0.77 points, from #000080 to #00007b.",
+    ),
+    (
+      one_theme(`{"ink": "#0000ff", "page": "#000"}`, "2.5"),
+      "Lighten ink in base by 0.43 points, from #0000ff to #000dff.",
+    ),
+  ]
+}
+
 pub data Told { direction: Text, place: Place, to: Text }
 
 // What a person learns from an adjustment's message alone.

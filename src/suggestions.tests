@@ -1,8 +1,8 @@
 // Suggestions as a caller gets them, in a draft's report. suggestion.tests and advice.tests try the
 // same code without a server.
 import server/scenarios { Reply, TestClient, anonymous }
-import ./samples { line_json, merged_json, setting }
-import ./scenes { contributor, draft, log_in, with_family, with_release }
+import ./samples { line_json, merged_json, one_theme, pure_blues, setting, told_by }
+import ./scenes { contributor, draft, log_in, with_family, with_release, with_server }
 
 with scenarios
 
@@ -119,5 +119,23 @@ test "a blend is mended by a color that it's made from, however many steps away"
     expect suggested(report) == ["Darken accent in light by 3.46 points, from #0969da to #005fca."]
     expect anonymous().get("/themes/light").text_at("hover") == "#2677d2"
     expect anonymous().get("/themes/dark").text_at("hover") == "#69a6dc"
+  })
+}
+
+test "a pure blue stays vivid in a suggestion" {
+  (family, message) = each(pure_blues())
+  with_server(() => {
+    dee = log_in("dee")
+    report = dee.get("/drafts/{draft(dee, family)}/report")
+    expect suggested(report)[0] == message
+    expect report.text_at("failures.0.suggestions.0.to") == told_by(message).to
+  })
+}
+
+test "the page is suggested after the text that's on it" {
+  with_server(() => {
+    dee = log_in("dee")
+    id = draft(dee, one_theme(`{"ink": "#0000ee", "page": "#ddd"}`, "7"))
+    expect dee.get("/drafts/{id}/report").text_at("failures.0.suggestions.1.to") == "#dfdfdf"
   })
 }
