@@ -1,29 +1,62 @@
 # Color themes, checked together
 
-An HTTP service for one family of color themes that inherit from, refer to and blend with one
-another. Contributors draft changes. The designer sets contrast limits, pairs that must look
-different and simulations of color vision, and can release a draft only if every theme still
-passes. Apps fetch the released themes as plain color tables.
+This is an HTTP service that keeps one family of color themes readable. It's made for a colorblind
+designer whose themes inherit from, refer to and blend with one another, so that a change to one
+color can spoil a theme that nobody was looking at.
+
+Contributors draft changes. The designer sets contrast limits, pairs that must look different and
+simulations of color vision, and can release a draft only if every theme still passes. When one
+doesn't, the service says why in words and numbers, and suggests a lighter or darker color. Apps
+fetch the released themes as plain color tables.
+
+## Themes, checks and drafts
+
+A *theme* gives each of its colors a name and a *formula*. It also has every color of its `parent`
+that it doesn't define itself. One color of one theme, such as `base/accent`, is called a *place*.
+
+| A formula | Means |
+|-|-|
+| `#rgb`, `#rrggbb`, `#rgba`, `#rrggbbaa` | That color, which is called a *plain* value |
+| `accent` | This theme's accent, even if the formula is inherited |
+| `base/accent` | The accent of the theme base |
+| `mix(a, b, 20%)` | a, moved 20% toward b in sRGB |
+| `fade(a, 60%)` | a, with 60% of its opacity |
+| `over(a, b)` | a, painted on b |
+
+Here a and b take one of the first three forms. To nest formulas, give the inner one a name.
+
+A *check* says how far apart two colors have to be, and gives that limit as its `min`.
+
+- A `contrast` check holds its `text` to a WCAG 2 ratio, from 1 to 21.
+- A `difference` check holds two `colors` apart in Oklab, where black to white is 100 and about 2 is
+  just noticeable.
+- `on` lists the layers behind the colors, from the top down, and has to reach an opaque one. A
+  difference between opaque colors needs none.
+- A check covers every theme. With `"theme": "print"`, it covers that theme and its descendants.
+
+A *vision* is a matrix that simulates a kind of color vision, and each check is made with typical
+vision and with every matrix. A matrix multiplies linear RGB, so one that was made for gamma-encoded
+sRGB gives other numbers than its author meant.
+
+A *draft* has a `change`, which names only the themes, colors, visions and checks that it sets. A
+null removes one. Releasing a draft applies its change to the latest *release*, and makes the next.
 
 ## Run it
+
+Build the server and start it. The first start makes the designer's account.
 
     stet build
     DESIGNER_NAME=dee DESIGNER_PASSWORD='a long password' tmp/main
 
-It listens on `HOST` (127.0.0.1) and `PORT` (8080), and saves in `DATA` (data/). Drafts and releases
-are read from there when they're needed, so they can come to more than its memory. That uses Stet's
-tables on disk, which are experimental, and hold up to 350 MB of the disk in reserve. A build that
-keeps them in memory can't open `DATA` afterward, so back it up before you move on from one.
-
-The designer's account is made at the first start. Then, in another shell:
+Then run this in another shell, where you need curl and Python 3:
 
 ```sh
 url=http://127.0.0.1:8080
 field() { python3 -c "import json, sys; print(json.load(sys.stdin)['$1'])"; }
 token=$(curl -s $url/login --json '{"name": "dee", "password": "a long password"}' | field token)
-api() { path=$1; shift; curl -s -H "Authorization: Bearer $token" $url$path "$@"; }
+api() { route=$1; shift; curl -s -w '\n' -H "Authorization: Bearer $token" "$url$route" "$@"; }
 
-# Draft a family with its checks, and release it.
+# Draft a family with its checks, release it, and fetch a theme as an app would.
 id=$(api /drafts --json '{"title": "First themes", "change": {
   "themes": {
     "base": {"colors": {
@@ -36,7 +69,7 @@ id=$(api /drafts --json '{"title": "First themes", "change": {
     "links": {"kind": "contrast", "text": "link", "on": ["panel", "page"], "min": 4.5},
     "signals": {"kind": "difference", "colors": ["good", "bad"], "min": 15}}}}' | field id)
 api /releases --json '{"draft": "'$id'", "revision": 1, "based_on": 0}'
-curl -s $url/themes/sepia
+curl -s -w '\n' $url/themes/sepia
 
 # A lighter accent suits the base theme, but not sepia.
 id=$(api /drafts --json '{"title": "Brighter links", "change":
@@ -44,34 +77,42 @@ id=$(api /drafts --json '{"title": "Brighter links", "change":
 api /drafts/$id/report
 ```
 
-Among its numbers, that report says:
+The second draft can't be released as it is. Among its numbers, its report says:
 
 > In sepia, link (#2464c8, blue) is too hard to read on panel (#e6dab5, light yellow). The contrast
 > is 4.03 with typical vision and 4.37 with deuteranopia, and needs to be at least 4.50.
 >
 > Darken accent in base by 2.52 points, from #2464c8 to #1c5cc0.
 
-Each suggestion has a `change`, to merge into the draft's own, theme by theme and color by color. It
-adjusts a color that the check compares, a layer that shows through, or a plain color that one of
-those is made from. Colors that refer to the adjusted one, or blend it, follow. A suggestion is left
-out if a theme that would inherit its `to` doesn't have its `from`.
+## Read a report
 
-The names of colors are approximate, so a brown may be called "dark red". On Oklab's scale of 100, a
+A *suggestion* mends one failure by moving one place to a lighter or darker *shade*. There are 100
+points from black to white. A suggestion adjusts a color that the check compares, a layer that shows
+through, or a plain color that one of those is made from. Colors that refer to the adjusted one, or
+blend it, follow, even in other themes. A suggestion is left out if a theme that would inherit its
+`to` doesn't have its `from`.
+
+To take a suggestion, merge its `change` into the draft's own, theme by theme and color by color.
+Each is checked alone, so ask for a new report afterward.
+
+The words for colors are approximate, so a brown may be called "dark red". On Oklab's scale of 100, a
 color whose lightness is at least 94 is named by its hue if its chroma is at least 1. Any other needs
 a chroma of 2.5. With less, it's called black, gray or white.
 
 A report also names what apps would gain or lose, which shows up a slip such as "brnad".
 `added_themes` and `removed_themes` list the themes. For those that stay, `added_colors` and
 `removed_colors` give the names that each table gains or loses, inherited ones included, as in
-`{"base": ["badge"]}`. A theme with no such names is left out. None of this stops a release.
+`{"base": ["badge"]}`. A theme with no such names is left out. `lifted_checks` lists the checks that
+a theme would no longer be held to, as when a contributor gives it a new parent. None of this stops
+a release.
 
 **An old draft can undo a newer check, unreported.** A draft applies to the latest release, so a check
 that it sets replaces one that has been tightened since. Compare it with `GET /design` first.
 
 ## Repair a whole draft
 
-A suggestion mends one failure. A repair is one set of adjustments with which nothing fails, and
-which moves the colors as few points as it can in all. To go on from above:
+A *repair* is one set of adjustments with which nothing fails, and which moves the colors as few
+points as it can in all. These calls go on from the example above:
 
 ```sh
 api /drafts/$id/repair
@@ -89,13 +130,13 @@ The first call saves nothing, and gives:
 ```
 
 The second merges those adjustments into the draft, and gives the same with the new revision. With
-no adjustments, the revision stays. If nothing is found, it gets 422 `no_repair`.
+no adjustments, the revision stays. If nothing is found, it gets 422 `no_repair`. The third releases
+the repaired draft.
 
-A place, such as `base/accent`, can move only if that theme itself defines it as a plain `#` value.
-Colors that refer to it or blend it follow. By default, those that the draft sets may move. To name
-the places instead, add `?adjust=base/accent,base/page`, or post `adjust` as a list. An empty one
-lets nothing move, and a name that can't move gets 422 `not_adjustable`. A GET's address and headers
-have 32 KiB in all, and a POST's body 2 MiB.
+A place can move only if its own theme defines it as a plain value. Colors that refer to it or blend
+it follow. By default, those that the draft sets may move. To name the places instead, add
+`?adjust=base/accent,base/page`, or post `adjust` as a list. An empty one lets nothing move, and a
+name that can't move gets 422 `not_adjustable`.
 
 **A repair may turn a light page dark,** if that's the least total. To keep a page as it is, pass an
 `adjust` that leaves it out.
@@ -115,7 +156,7 @@ The search has a fixed effort, which takes up to about five seconds, even at eve
 ## Go back to an earlier release
 
 If a release looks wrong in the apps, the designer restores an earlier one. `based_on` is the latest
-release as they last saw it. To go on from above, and undo release 2:
+release as they last saw it. This goes on from the example above, and undoes release 2:
 
 ```sh
 api /releases/1/restore --json '{"based_on": 2}'
@@ -141,53 +182,9 @@ To go back anyway, first release a draft that loosens or removes that check or v
 **A restore can lift a check from a theme, unreported.** It brings back the old parents, so a theme may
 no longer descend from the one that a check is for.
 
-## If a designer's password is lost or stolen
-
-Stop the server, and start it on the same data with a name that no account has had:
-
-    DESIGNER_NAME=eve DESIGNER_PASSWORD='another long password' tmp/main
-
-That adds a designer, and removes nobody. A name that's taken, or that an earlier designer had, only
-logs a warning, and no password is reset. Then sign in, and remove the old account:
-
-```sh
-token=$(curl -s $url/login --json '{"name": "eve", "password": "another long password"}' | field token)
-api /people                      # Find dee's id.
-api /people/THAT_ID -X DELETE
-```
-
-Their tokens and password stop working, even after a start with their name. Their drafts stay, and
-their releases keep their author. A designer can remove any whose account was made before their own,
-and gets 403 `outranked` for themselves or a later one.
-
-After a theft, also remove anyone in `/people` whom you don't know, even if they haven't joined, since
-the thief's invitations still work. Then look over the recent releases, checks and drafts.
-
-## Themes and checks
-
-A draft's `change` names only the themes, colors, visions and checks that it sets. A null removes
-one. A theme has every color of its `parent` that it doesn't define itself.
-
-| A color | Is |
-|-|-|
-| `#rgb`, `#rrggbb`, `#rgba`, `#rrggbbaa` | That color |
-| `accent` | This theme's accent, even if the formula is inherited |
-| `base/accent` | The accent of the theme base |
-| `mix(a, b, 20%)` | a, moved 20% toward b in sRGB |
-| `fade(a, 60%)` | a, with 60% of its opacity |
-| `over(a, b)` | a, painted on b |
-
-Here a and b take one of the first three forms. To nest formulas, give the inner one a name.
-
-- A `contrast` check holds its `text` to a WCAG 2 ratio, from 1 to 21.
-- A `difference` check holds two `colors` apart in Oklab, where black to white is 100 and about 2 is
-  just noticeable.
-- `on` lists the layers behind the colors, from the top down, and has to reach an opaque one. A
-  difference between opaque colors needs none.
-- A check covers every theme. With `"theme": "print"`, it covers that theme and its descendants.
-- Each check is made with typical vision and with every matrix, which multiplies linear RGB.
-
 ## Routes
+
+Nobody signs up. The designer invites contributors, and apps need no account.
 
 | Route | For | Does |
 |-|-|-|
@@ -219,90 +216,103 @@ A refusal has an `error` and a `message`. With 422, `circular_reference` has the
 and `checks_failed` has the `report`. With 409, `draft_changed` and `family_changed` mean that you
 should look again. A write can be retried under an `Idempotency-Key`.
 
-## What's proved, and what isn't
+## Limits
 
-A *design* is a family's themes, checks and visions. To *review* one is to work out its tables and
-make all of its checks.
+- A family has at most 50 themes, 1,000 color names, 500 checks and 12 visions, and a check has at
+  most 16 layers.
+- A name is a letter, then up to 63 ASCII letters, digits, dots, hyphens or underscores. Case
+  matters, and no vision may be named "typical".
+- A percentage is whole, a check's limit has at most two decimal places, and a matrix's numbers are
+  from -100 to 100.
+- Each person may have 100 drafts, and a title may have 500 bytes.
+- The body for a draft or a repair may have 2 MiB. An address and its headers may have 32 KiB in all.
 
-**Proved**
-- In every release, every theme meets every check that covers it, with typical vision and each
-  simulation. That includes which themes a check covers, and which layers it paints in which order.
-  Only opaque colors are measured, and a check that can't be measured isn't met.
-- A release has all of its design's tables and no others. Releases are numbered with no gaps, and
-  never change.
-- A theme's table has just its own and inherited colors, each with the value of its formula.
+At all of those limits, a release or a restore takes under a second, and a report with suggestions
+takes a few. Chains of thousands of references can make a report time out.
+
+## Settings and data
+
+The server listens on `HOST` (127.0.0.1) and `PORT` (8080), and saves in `DATA` (data/). Every release
+is kept for good, with all of its formulas and tables, so the disk grows by the size of the family
+each time.
+
+Drafts and releases are read from the disk when they're needed, so they can come to more than the
+server's memory. That uses Stet's tables on disk, which are experimental, and hold up to 350 MB of the
+disk in reserve. An older build that kept them in memory can't open `DATA` afterward, so back it up
+before you move on from one.
+
+## If a designer's password is lost or stolen
+
+Stop the server, and start it on the same data with a name that no account has had:
+
+    DESIGNER_NAME=eve DESIGNER_PASSWORD='another long password' tmp/main
+
+That adds a designer, and removes nobody. A name that's taken, even by an invitation, or that an
+earlier designer had, only logs a warning, and no password is reset. Then sign in, and remove the old
+account:
+
+```sh
+token=$(curl -s $url/login --json '{"name": "eve", "password": "another long password"}' | field token)
+dee=$(api /people | python3 -c "import json, sys
+print(*(it['id'] for it in json.load(sys.stdin)['people'] if it['name'] == 'dee'))")
+api /people/$dee -X DELETE
+```
+
+Their tokens and password stop working, even after a start with their name. Their drafts stay, and
+their releases keep their author. A designer can remove any whose account was made before their own,
+and gets 403 `outranked` for themselves or a later one.
+
+After a theft, also remove anyone in `/people` whom you don't know, even if they haven't joined, since
+the thief's invitations still work. Then look over the recent releases, checks and drafts.
+
+## What's proved, and what's only tested
+
+**These rules are proved.**
+- In every release, every theme meets every check that covers it, on its layers and with every
+  vision. A check that can't be measured isn't met.
+- A release has a table for each of its themes, with just that theme's own and inherited colors, each
+  with the value of its formula. Releases are numbered with no gaps, and never change.
+- The table that's looked up for an app is the saved one, and no open draft affects an app's answers.
 - A change sets or removes what it names, and leaves all else alone.
-- A family with a loop of parents or of colors is never released. A refusal's `loop` is a real one,
-  with every step, once round. A parent or a color that's called unknown really is.
-- A draft's release is refused unless its revision and the latest release are the ones that the
-  designer named, and an edited draft always has a new revision.
-- A restore is refused unless the latest release is the one that the designer named. It changes no
-  draft or earlier release.
-- Only the designer releases or restores. A contributor changes only their own drafts, starts none
-  with a check or a vision, and never adds, alters or drops one by an edit.
-- A report's `passes` is true exactly when nothing fails, and each check that it lists as failed in
-  a theme really fails there.
-- However it's narrowed, a report names exactly the themes that apps would gain or lose, and the
-  colors that they'd gain or lose in the themes that stay.
-- Every theme that would get a suggestion's `to`, as its own or by inheritance, has its `from` there
-  in the draft.
-- A repair adjusts only plain values, at places that were named or else that the draft sets. Merging
-  it gives those places the colors that it shows, and leaves every other color's definition, and
-  every parent, check and vision, as the draft had it. One that isn't found has no adjustments.
-- The table that's looked up for an app is the saved one. No draft makes a difference to it, to the
-  list of themes or to a refusal.
+- A loop of parents or of colors is never released. A refusal's `loop` is real and whole, and a parent
+  or a color that's called unknown really is.
+- Only a designer releases or restores, and only on top of the release that they named. A draft is
+  released only at the revision that they named, and every edit makes a new one. A restore changes
+  no draft.
+- A contributor changes only their own drafts, starts none with a check or a vision, and never adds,
+  alters or drops one by an edit.
+- A report passes exactly when nothing fails, and each check that it lists as failed really fails. It
+  names exactly the themes that apps would gain or lose, and the colors in the themes that stay.
+- A suggestion's `change`, `to` and `message` agree on one color for one place, and every theme that
+  would get its `to` has its `from`.
+- A repair moves only plain values that were allowed to move. Merging it gives them the colors that
+  it shows, and leaves every other formula, parent, check and vision alone.
 
-**Where the proofs stop**
-- They don't show that the formulas for a blend, a simulation, a contrast and a difference are right.
-- They leave out reading a request, signing in and sending the reply. They trust the libraries for
-  the store, Maps and JSON.
-- Whatever the route, a saved release passes its checks and never changes, and nobody does more than
-  they may. The rest is proved of the code that the routes call. That a route hands it the right
-  draft, release and numbers is only tested.
-- They cover calls that return. None says that a request won't panic or run out of time, or that a
-  good one is accepted.
-- The proof about every saved release starts from an empty store. Releases that are already on the
-  disk aren't reviewed again, even if a later version of the program measures differently.
+**These are checked on every call,** and it's proved that nothing gets past those checks.
+- A release saves just the themes, checks and visions that passed. For a restore, those are the old
+  themes and tables, with the latest checks and visions.
+- With a suggestion's color, in whole values, its check passes, and so does each that passed before.
+- With a repair that's found merged into its draft, no check fails.
 
-**Checked on every call**
-- A draft is reviewed before the write that releases it. That write applies the draft to the latest
-  release again, and saves nothing unless it gets the design that passed.
-- A restore is reviewed before its write too. That write saves nothing unless the design that passed
-  has the restored release's themes and tables, and the latest one's checks and visions. It's proved
-  that the new release then has just those, and that every release comes from a draft or a restore.
-- A suggestion's `change` is applied in whole values, and the whole family is reviewed with it. It's
-  proved that a suggestion is only shown if its check then passes, along with every check that
-  passed before. Its `change`, `to` and `message` are proved to agree on one color for one place.
-- A repair is merged into its draft, and the whole family is reviewed with it. It's proved that none
-  is called found unless that review has no failure.
-- A write is refused if it would give anyone over 100 drafts. That limit isn't proved.
+The limit of 100 drafts is checked on every write too, but isn't proved.
 
-**Only tested**
-- Reading a request and its formulas, writing a color as text, and the numbers for blends,
-  simulations, contrast and difference. Drawn families are compared with a model that's written from
-  this page and shares no code with the program: their tables, loops, verdicts and measurements.
-- That each route passes on the right values and accepts what it should. Drawn histories of drafts,
-  releases, restores and power failures are compared with that model, and an app's replies are
-  compared with and without a draft.
-- A restore's title and author, which refusal it gets first, and that a retry makes it just once.
-- That a contributor's edit is accepted with the saved checks and visions, however they're spelled,
-  and which refusal an edit gets first.
-- That a report counts and describes the failures that it should, and the rest of it: its words and
-  numbers, `changed_themes`, `lifted_checks` and the order of its names.
-- That merging a suggestion into its draft has the effect that was checked, that one is found for
-  each place that could mend the check, their order, and a suggestion's direction and points. Also
-  that it's the nearest of the shades that are tried, how a report shares its effort, and
-  `search_finished`.
-- That shades keep a color's hue and opacity, and as much of its vividness as a screen can show.
-- The search for a repair: that it finds one, that its colors are shades, that its total is the
-  least, `search_finished` and its limits. Drawn families are compared with trying every combination
-  of a few shades. The order and wording of the adjustments are only tested too, and so is that the
-  POST saves what the GET shows, or gives the right refusal.
-- That a draft with a loop or an unknown reference can't be saved. That a check for an unknown theme
-  is refused, and so is a family that's over a limit.
-- Signing in, and that only the designer invites or removes people. That only a later designer
-  removes one, and that a removed one can do nothing more.
-- That a release is whole and is kept, through races, crashes and disk faults.
-- That drafts and releases are still saved and read once they come to more than the server's memory.
-- One family at every limit in NOTES.md. A release or a restore of it takes under a second, and a
-  report with suggestions takes a few. Chains of thousands of references can make a report time out.
+**The proofs have limits.** They trust the libraries for the store, Maps and JSON. They don't say that
+a good request is accepted, or that it won't panic or run out of time. That a saved release passes and
+never changes, and who may change drafts and releases, are proved for every route. The rest is proved
+of the code that the routes call. The proofs start from an empty store, and releases on the disk
+aren't checked again, even if a later version of the program measures differently.
+
+**Everything else is only tested.**
+- The arithmetic of blends, simulations, contrast and difference is compared, for random families,
+  with a model that shares no code with the program. So are reading formulas and writing colors.
+- Random histories of drafts, releases, restores and power failures are compared with that model, to
+  test that routes read requests, pass on the right values and send the right replies.
+- Tests check that a suggestion is found wherever one could be, in the right order and with the
+  nearest shade, and that shades keep their hue, their opacity and as much vividness as they can.
+- A repair's search is compared with trying every combination of a few shades. How both searches
+  spend their effort, and what `search_finished` says, are tested too.
+- Examples cover the rest of what reports and repairs say, saving the repair that was shown, the order
+  of refusals, and refusing a draft that has a loop or an unknown reference, or is over a limit.
+- Simulated servers test signing in, inviting and removing people, and retries. They also test that a
+  release is whole and is kept through races, crashes and disk faults.
+- Scripts give the built server a family at every limit, and more data than its memory holds.
