@@ -214,7 +214,8 @@ any.
 
 A refusal has an `error` and a `message`. With 422, `circular_reference` has the whole `loop` too,
 and `checks_failed` has the `report`. With 409, `draft_changed` and `family_changed` mean that you
-should look again. A write can be retried under an `Idempotency-Key`.
+should look again. A write can be retried under an `Idempotency-Key`, and gets its first answer. But a
+retried invitation gets 409 `already_done`, and so does a repair whose answer was over 1 MiB.
 
 ## Limits
 
