@@ -38,7 +38,7 @@ fn Advice.try_places(edit self, review: Review, trial: Trial, places: [Place], e
   for place in places {
     if not suggestion_places.may_set(review, place) { continue }
     match suggestion.nearest_at(review, trial, place, edit effort) {
-      :found(suggestion) => @suggestions.push(suggestion)
+      :found(it) => @suggestions.push(it)
       :no_shade_works => {}
       :out_of_effort => {
         @search_finished = false

@@ -1,5 +1,4 @@
-// A repair's search, for the shades of some places that pass every check and move them least in
-// all.
+// A repair's search, for shades of its places that pass every check and move them least in all.
 //
 // Each place first moves to its nearest shade that passes the checks that are up to it alone. If a
 // check still fails, one place is held at each of its shades in turn, and the rest are searched in

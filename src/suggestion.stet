@@ -24,7 +24,8 @@ pub data Suggestion is Json {
 
 pub type Outcome = found(Suggestion) | no_shade_works | out_of_effort
 
-// Tries the place's shades, with the nearest in lightness first.
+// Tries the place's shades, with the nearest in lightness first. It's for the caller to ask whether
+// the place may be set at all.
 pub fn nearest_at(review: Review, trial: Trial, place: Place, edit effort: Int) -> Outcome {
   claim if result is :found(it) and may_set(review, place) {
     mends(review, trial, it.change) and is_about(review, place, it)
